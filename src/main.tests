@@ -1,0 +1,20 @@
+// Tests of the whole server, which find each route by themselves.
+import server/access_test { Customer }
+import server/request_search
+import server/scenarios
+import ./scenes { new_tester, log_in_editor, with_server }
+
+// Each tester is a customer, who is kept apart from the others, and the editor is the staff.
+fn set_up_tester(name: Str) -> Customer {
+  editor = log_in_editor()
+  Customer { people: [new_tester(editor, name)], staff: [editor], staff_only: ["/testers/*"] }
+}
+
+test "each route keeps testers apart, and out of the editor's routes" with scenarios {
+  set_time_limit(5m)
+  access_test.run(with_server, set_up_tester)
+}
+
+test "no sequence of requests breaks a rule" (seed: request_search.Seed) with scenarios {
+  request_search.run(with_server, seed, set_up_tester)
+}

@@ -1,0 +1,24 @@
+// Steps for the tests that run the real server on a simulated network, disk and clock.
+import json
+import server/scenarios { TestClient, anonymous, as_user }
+import ./main
+
+pub fn with_server(scene: fn()) {
+  editor = ["EDITOR_NAME=edith", "EDITOR_PASSWORD=edith password"]
+  scenarios.run(main.main, settings: editor, scene)
+}
+
+pub fn credentials(name: Str) -> Text {
+  json.object().put("name", name).put("password", "{name} password").finish()
+}
+
+pub fn log_in(name: Str) -> TestClient {
+  as_user(name).with_login(anonymous().post("/login", credentials(name)))
+}
+
+pub fn log_in_editor() -> TestClient { log_in("edith") }
+
+pub fn new_tester(editor: TestClient, name: Str) -> TestClient {
+  expect editor.post("/testers", credentials(name)).status() == 201
+  log_in(name)
+}
