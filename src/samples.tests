@@ -1,0 +1,20 @@
+// Grids for the tests.
+import ./grid { Grid, Region, Rows }
+
+// Reads rows that are written as "12.. 34.. .... ....".
+pub fn rows(picture: Str) -> Rows {
+  picture.words().map(row => row.bytes.map(c => if c == '.' { 0 } else { Int(c) - Int('0') }))
+}
+
+// The four 2 by 2 boxes of a 4 by 4 grid.
+pub fn boxes() -> List<Region> {
+  List.filled_by(4, box => List.filled_by(4, i => (box / 2 * 2 + i / 2, box % 2 * 2 + i % 2)))
+}
+
+pub fn boxed(clues: Str) -> Grid { Grid(rows(clues), boxes()) }
+
+pub const solution = "1234 3412 2143 4321"
+
+// Both `solution` and `other_solution` solve these clues.
+pub const loose_clues = ".2.4 .4.2 2143 432."
+pub const other_solution = "3214 1432 2143 4321"
