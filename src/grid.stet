@@ -1,4 +1,5 @@
 // A puzzle's grid, and what it takes to solve one.
+import error
 import server/store
 
 pub const max_side = 25
@@ -22,7 +23,7 @@ pub type Grid { pub readonly clues: Rows, pub readonly regions: List<Region> }
 
 pub Grid is store.Row
 
-pub table Flaw     | field: Str | message: Literal {
+pub table Flaw     | field: Str | message: error.Sentence {
   not_square       | "clues"    | "has to be a square of 1 to 25 rows"
   bad_number       | "clues"    | "can only hold 0 for a blank, and 1 up to the number of rows"
   no_blank         | "clues"    | "needs a blank cell, or testers would see the solution"

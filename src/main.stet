@@ -8,12 +8,19 @@ import server/auth
 import server/config
 import server/http
 import server/members
+import server/private_rows
 import server/saved_state
+import ./access
 import ./accounts
+import ./puzzles
 import ./state { database, editor_role }
+
+// A stored solution can only be read with the editor's credentials in hand.
+claim never uses private_rows.read_as except [access.show_to_editor]
 
 fn add_routes(edit router: http.Router<Text>) {
   accounts.add_routes(edit router)
+  puzzles.add_routes(edit router)
   router.health("/healthz", () => true)
 }
 
@@ -26,7 +33,7 @@ pub fn main() {
   host = settings.host("HOST") else "127.0.0.1"
   port = settings.port("PORT") else 8080
   http_config = http.Config {
-    max_body: 65_536,
+    max_body: 512 << 10,  // room for the largest puzzle, even with indented JSON
     staff_role: editor_role,
     logged_params: ["id"],  // The log shows each write's :id, so it mustn't be a secret.
   }

@@ -2,12 +2,18 @@
 import server/access_test { Customer }
 import server/request_search
 import server/scenarios
-import ./scenes { new_tester, log_in_editor, with_server }
+import ./samples { loose_clues }
+import ./scenes { add_puzzle, new_tester, log_in_editor, with_server }
 
 // Each tester is a customer, who is kept apart from the others, and the editor is the staff.
 fn set_up_tester(name: Str) -> Customer {
   editor = log_in_editor()
-  Customer { people: [new_tester(editor, name)], staff: [editor], staff_only: ["/testers/*"] }
+  _ = add_puzzle(editor, loose_clues)
+  Customer {
+    people: [new_tester(editor, name)],
+    staff: [editor],
+    staff_only: ["/testers/*", "/puzzles/*"],
+  }
 }
 
 test "each route keeps testers apart, and out of the editor's routes" with scenarios {

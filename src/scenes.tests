@@ -2,6 +2,7 @@
 import json
 import server/scenarios { TestClient, anonymous, as_user }
 import ./main
+import ./samples { boxes, rows, solution }
 
 pub fn with_server(scene: fn()) {
   editor = ["EDITOR_NAME=edith", "EDITOR_PASSWORD=edith password"]
@@ -21,4 +22,20 @@ pub fn log_in_editor() -> TestClient { log_in("edith") }
 pub fn new_tester(editor: TestClient, name: Str) -> TestClient {
   expect editor.post("/testers", credentials(name)).status() == 201
   log_in(name)
+}
+
+pub fn puzzle_json(clues: Str, solved: Str) -> Text {
+  json.object()
+    .put("title", "A puzzle")
+    .put("clues", rows(clues))
+    .put("regions", boxes())
+    .put("solution", rows(solved))
+    .finish()
+}
+
+// Returns the new puzzle's id.
+pub fn add_puzzle(editor: TestClient, clues: Str, solved: Str = solution) -> Text {
+  reply = editor.post("/puzzles", puzzle_json(clues, solved))
+  expect reply.status() == 201
+  reply.text_at("id")
 }
