@@ -18,3 +18,10 @@ pub const solution = "1234 3412 2143 4321"
 // Both `solution` and `other_solution` solve these clues.
 pub const loose_clues = ".2.4 .4.2 2143 432."
 pub const other_solution = "3214 1432 2143 4321"
+
+// A quarter turn clockwise.
+pub fn rotated(picture: Rows) -> Rows {
+  List.filled_by(picture.size, column => picture.reversed().map(row => row[column]))
+}
+
+pub fn mirrored(picture: Rows) -> Rows { picture.map(row => row.reversed()) }
