@@ -3,6 +3,7 @@ import server/private_rows { Private }
 import server/saved_state { Tx }
 import server/store
 import ./grid { Grid, Rows }
+import ./symmetry { Fingerprint }
 
 // The editor's account has this role, and a tester's has role 0.
 pub const editor_role = 1
@@ -10,17 +11,44 @@ pub const editor_role = 1
 pub data Tester { name: Text }
 
 pub type Title = Text where 1 <= it.char_count() <= 200, "has to be 1 to 200 characters"
-pub data Puzzle { title: Title, grid: Grid }
+pub data Puzzle { title: Title, grid: Grid, fingerprint: Fingerprint }
+
+pub fn Puzzle.new(take title: Title, take grid: Grid) -> Puzzle {
+  Puzzle { title, fingerprint: symmetry.fingerprint_of(grid), grid }
+}
+
+pub type Outcome = open
+
+// The record that a tester was given a puzzle. Its key is the tester's id and the grid's
+// fingerprint, so there's no room for a second one with the same grid.
+pub data Assignment { puzzle_id: Text, outcome: Outcome }
+pub type AssignmentKey = (Text, Fingerprint)
+
+pub data AssignmentIndexes { open_for: store.Index<Text> }
+
+pub AssignmentIndexes is store.Indexes<AssignmentKey, Assignment> {
+  fn add_keys(edit self, key: AssignmentKey, _assignment: Assignment) {
+    // A tester works on one puzzle at a time.
+    @open_for.add_unique(key.0)
+  }
+}
 
 pub type State {
   pub testers: store.Table<Text, Tester> = store.Table(),  // by account id
   pub puzzles: store.Table<Text, Puzzle> = store.Table(),  // by id, which is in order of upload
   pub solutions: store.Table<Text, Private<Rows>> = store.Table(),  // by puzzle id
+  pub assignments: store.Table<AssignmentKey, Assignment, store.InMemory, AssignmentIndexes> =
+    store.Table(),
 }
 
 pub State is store.Tables
 
 pub const database = saved_state.Database<State>.new()
+
+// Use this for an id that came from another row.
+pub fn State.puzzle(self, id: Str) -> Puzzle {
+  @puzzles.get(id) else panic("puzzles are never removed")
+}
 
 pub fn State.solution_of(self, puzzle_id: Str) -> Private<Rows> {
   @solutions.get(puzzle_id) else panic("a puzzle is saved with its solution")
@@ -31,7 +59,7 @@ pub State is saved_state.Stored {
 
   fn rules(before: State, after: State, edit tx: Tx) {
     // A new table won't compile until it's listed here.
-    State { testers, puzzles, solutions } = after
+    State { testers, puzzles, solutions, assignments } = after
     is_editor = tx.role >= editor_role
 
     editor_adds_testers =
@@ -46,5 +74,25 @@ pub State is saved_state.Stored {
 
     solutions_are_fixed = solutions.all_old_rows(before.solutions, _ => false)
     tx.guard_rule("a solution never changes", solutions_are_fixed)
+
+    own_assignments = assignments.all_changes(before.assignments, ((tester_id, _), _, _) => {
+      tester_id == tx.user_id and testers.has(tester_id)
+    })
+
+    tx.guard_rule("only a tester claims, and only for themselves", own_assignments)
+
+    // Together with the table's key, this keeps a tester from getting a grid twice.
+    grids_are_recorded = assignments.all_changes(
+      before.assignments,
+      ((_, fingerprint), was, now) => {
+        now is some(kept)
+          and puzzles.get(kept.puzzle_id)?.fingerprint == fingerprint
+          and (was is none or was?.puzzle_id == kept.puzzle_id)
+      },
+    )
+    tx.guard_rule(
+      "an assignment is kept for good, under its grid's fingerprint",
+      grids_are_recorded,
+    )
   }
 }

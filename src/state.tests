@@ -5,14 +5,25 @@ import ./samples { boxed, loose_clues, other_solution, rows, solution }
 
 fn sample_state() -> State {
   var state = State {}
-  state.testers.put("ann", Tester { name: "Ann" })
+  for name in ["ann", "cy"] { state.testers.put(name, Tester { name }) }
   add_puzzle(edit state, "p1", loose_clues)
+  add_puzzle(edit state, "twin", loose_clues)
+  add_puzzle(edit state, "p2", "1... .... .... ....")
+  assign(edit state, "ann", "p1")
   state
 }
 
 fn add_puzzle(edit state: State, id: Str, clues: Str) {
-  state.puzzles.put(id, Puzzle { title: id, grid: boxed(clues) })
+  state.puzzles.put(id, Puzzle(id, boxed(clues)))
   state.solutions.put(id, access.for_editor_only(rows(solution)))
+}
+
+fn key_for(state: State, tester_id: Str, puzzle_id: Str) -> AssignmentKey {
+  (tester_id, state.puzzle(puzzle_id).fingerprint)
+}
+
+fn assign(edit state: State, tester_id: Str, puzzle_id: Str, outcome: Outcome = :open) {
+  state.assignments.put(key_for(state, tester_id, puzzle_id), Assignment { puzzle_id, outcome })
 }
 
 // Returns whether the rules let this user make the edit. "edith" is the editor.
@@ -47,5 +58,22 @@ test "a puzzle's grid and its solution never change" {
   expect not is_allowed("edith", state => state.puzzles.remove("p1"))
   expect not is_allowed("edith", state => {
     state.solutions.put("p1", access.for_editor_only(rows(other_solution)))
+  })
+}
+
+test "only a tester claims, and only for themselves" {
+  expect is_allowed("cy", state => assign(edit state, "cy", "p1"))
+  expect not is_allowed("ann", state => assign(edit state, "cy", "p1"))
+  expect not is_allowed("edith", state => assign(edit state, "edith", "p1"))
+}
+
+test "an assignment is kept for good, under its grid's fingerprint" {
+  expect not is_allowed("ann", state => state.assignments.remove(key_for(state, "ann", "p1")))
+  expect not is_allowed("ann", state => assign(edit state, "ann", "twin"))
+  expect not is_allowed("cy", state => {
+    state.assignments.put(key_for(state, "cy", "p2"), Assignment {
+      puzzle_id: "p1",
+      outcome: :open,
+    })
   })
 }
