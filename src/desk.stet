@@ -1,14 +1,12 @@
-// What happens to the stored data when a tester claims a puzzle.
+// What happens to the stored data when a tester claims a puzzle, and when they return it.
 import error
-import ./state { Assignment, State }
-import ./symmetry { Fingerprint }
+import ./grid { Rows }
+import ./state { Assignment, AssignmentKey, Minutes, Outcome, State }
 
-// The puzzle that this tester is working on, and its key among their assignments.
-pub data OpenClaim { puzzle_id: Text, fingerprint: Fingerprint }
-
-pub fn open_claim(state: State, tester_id: Str) -> OpenClaim? {
-  ((_, fingerprint), assignment) = try state.assignments.find(it => it.open_for, tester_id)
-  OpenClaim { puzzle_id: assignment.puzzle_id, fingerprint }
+// The id of the puzzle that this tester is working on.
+pub fn open_claim(state: State, tester_id: Str) -> Text? {
+  (_, assignment) = try state.assignments.find(it => it.open_for, tester_id)
+  assignment.puzzle_id
 }
 
 // Gives the tester a puzzle whose grid they haven't had, and returns its id.
@@ -27,4 +25,44 @@ pub fn hand_out(edit state: State, tester_id: Str) -> Text {
   })
 
   puzzle_id
+}
+
+// Ends the tester's claim on this puzzle, and returns whether the answer is valid.
+pub fn take_answer(
+  edit state: State,
+  tester_id: Str,
+  puzzle_id: Str,
+  answer: Rows,
+  minutes: Minutes,
+) -> Bool {
+  key = key_of_open_claim(state, tester_id, puzzle_id)
+  asked = state.puzzle(puzzle_id).grid
+
+  // An answer of the wrong shape is a slip in sending it, so the tester may try again.
+  if not grid.is_square(answer, asked.side()) {
+    refusal = error.bad_request("isn't the same size as the grid", code: "bad_answer")
+    fail error.with_field(refusal, "answer")
+  }
+
+  is_valid = asked.is_solved_by(answer)
+  outcome: Outcome = if is_valid { :solved(minutes) } else { :wrong(minutes) }
+  state.assignments.put(key, Assignment { puzzle_id, outcome })
+  is_valid
+}
+
+pub fn give_up(edit state: State, tester_id: Str, puzzle_id: Str) {
+  key = key_of_open_claim(state, tester_id, puzzle_id)
+  state.assignments.put(key, Assignment { puzzle_id, outcome: :gave_up })
+}
+
+// A puzzle that this tester was never given gets 404, as if it didn't exist.
+fn key_of_open_claim(state: State, tester_id: Str, puzzle_id: Str) -> AssignmentKey {
+  key: AssignmentKey = (tester_id, error.found(state.puzzles.get(puzzle_id)).fingerprint)
+  assignment = error.found(state.assignments.get(key))
+  if assignment.puzzle_id != puzzle_id { fail error.not_found() }
+  if assignment.outcome is not :open {
+    fail error.conflict("you've already returned this puzzle", code: "already_returned")
+  }
+
+  key
 }

@@ -3,14 +3,19 @@ import server/access_test { Customer }
 import server/request_search
 import server/scenarios
 import ./samples { loose_clues }
-import ./scenes { add_puzzle, log_in, new_tester, log_in_editor, with_server }
+import ./scenes { add_puzzle, answer, claim_next, log_in, new_tester, log_in_editor, with_server }
 
 // Each tester is a customer, who is kept apart from the others, and the editor is the staff.
 fn set_up_tester(name: Str) -> Customer {
   editor = log_in_editor()
-  _ = add_puzzle(editor, loose_clues)
+  for clues in ["1... .... .... ....", "12.. .... .... ....", loose_clues] {
+    _ = add_puzzle(editor, clues)
+  }
+
   (tester, spare) = (new_tester(editor, name), log_in(name))
-  _ = tester.post("/claims", "")
+  _ = answer(tester, claim_next(tester))
+  _ = tester.post("/claims/{claim_next(tester)}/give-up", "")
+  _ = claim_next(tester)
   Customer {
     people: [tester],
     staff: [editor],

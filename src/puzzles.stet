@@ -5,7 +5,7 @@ import server/http { Created, Reply, Request, Response }
 import server/verbs { Verbs }
 import ./access { Editor }
 import ./grid { Grid, Region, Rows }
-import ./state { database, Puzzle, State, Title }
+import ./state { database, Minutes, Puzzle, State, Title }
 
 pub fn add_routes(edit router: http.Router<Text>) {
   router.write("POST /puzzles", upload)
@@ -50,7 +50,29 @@ fn list(_: Editor, request: Request, wanted: Wanted) -> Listing {
   })
 }
 
-data Details { id: Text, title: Text, clues: Rows, regions: List<Region>, solution: Rows }
+data Attempt is Json { tester: Text, outcome: Text, minutes: Minutes? = none }
+
+fn attempts_at(state: State, puzzle_id: Str) -> List<Attempt> {
+  state.assignments.all_with_key(it => it.puzzle, puzzle_id).map(row => {
+    tester = state.tester(row.key().0).name
+    match row.value().outcome {
+      :open => Attempt { tester, outcome: "open" }
+      :solved(minutes) => Attempt { tester, outcome: "solved", minutes }
+      :wrong(minutes) => Attempt { tester, outcome: "wrong", minutes }
+      :gave_up => Attempt { tester, outcome: "gave_up" }
+    }
+  })
+}
+
+data Details {
+  id: Text,
+  title: Text,
+  clues: Rows,
+  regions: List<Region>,
+  solution: Rows,
+  attempts: List<Attempt>,
+}
+
 Details is Json { writes_null = true }
 
 fn show(editor: Editor, request: Request, id: Str) -> Details {
@@ -62,6 +84,7 @@ fn show(editor: Editor, request: Request, id: Str) -> Details {
       clues: puzzle.grid.clues,
       regions: puzzle.grid.regions,
       solution: access.show_to_editor(editor, state.solution_of(id)),
+      attempts: attempts_at(state, id),
     }
   })
 }

@@ -19,11 +19,11 @@ test "the editor gets back what she uploaded, even after a crash" with scenarios
 test "a flawed grid or a wrong solution is refused, and nothing is saved" with scenarios {
   with_server(() => {
     editor = log_in_editor()
-    full = editor.post("/puzzles", puzzle_json(solution, solution))
+    full = editor.post("/puzzles", puzzle_json(rows(solution), rows(solution)))
     expect full.status() == 400 and full.text_at("error") == "bad_grid"
     expect full.text_at("field") == "clues" and full.contains("needs a blank cell")
 
-    wrong = editor.post("/puzzles", puzzle_json(loose_clues, "1234 1432 2143 4321"))
+    wrong = editor.post("/puzzles", puzzle_json(rows(loose_clues), rows("1234 1432 2143 4321")))
     expect wrong.status() == 400 and wrong.text_at("error") == "bad_solution"
     expect editor.get("/puzzles").int_at("puzzles.size") == 0
   })
@@ -44,7 +44,7 @@ test "a tester can't upload or look up puzzles" with scenarios {
   with_server(() => {
     editor = log_in_editor()
     (id, ann) = (add_puzzle(editor, loose_clues), new_tester(editor, "ann"))
-    expect ann.post("/puzzles", puzzle_json(loose_clues, solution)).status() == 403
+    expect ann.post("/puzzles", puzzle_json(rows(loose_clues), rows(solution))).status() == 403
     expect ann.get("/puzzles").status() == 403
     expect ann.get("/puzzles/{id}").status() == 403
   })

@@ -1,6 +1,7 @@
 // Steps for the tests that run the real server on a simulated network, disk and clock.
 import json
-import server/scenarios { TestClient, anonymous, as_user }
+import server/scenarios { Reply, TestClient, anonymous, as_user }
+import ./grid { Rows }
 import ./main
 import ./samples { boxes, rows, solution }
 
@@ -24,18 +25,26 @@ pub fn new_tester(editor: TestClient, name: Str) -> TestClient {
   log_in(name)
 }
 
-pub fn puzzle_json(clues: Str, solved: Str) -> Text {
+pub fn puzzle_json(clues: Rows, solved: Rows) -> Text {
   json.object()
     .put("title", "A puzzle")
-    .put("clues", rows(clues))
+    .put("clues", clues)
     .put("regions", boxes())
-    .put("solution", rows(solved))
+    .put("solution", solved)
     .finish()
 }
 
 // Returns the new puzzle's id.
 pub fn add_puzzle(editor: TestClient, clues: Str, solved: Str = solution) -> Text {
-  reply = editor.post("/puzzles", puzzle_json(clues, solved))
+  reply = editor.post("/puzzles", puzzle_json(rows(clues), rows(solved)))
   expect reply.status() == 201
   reply.text_at("id")
+}
+
+// Returns the id of the puzzle that the tester is given.
+pub fn claim_next(tester: TestClient) -> Text { tester.post("/claims", "").text_at("id") }
+
+pub fn answer(tester: TestClient, id: Str, filled: Str = solution, minutes: Int = 10) -> Reply {
+  body = json.object().put("answer", rows(filled)).put("minutes", minutes).finish()
+  tester.post("/claims/{id}/answer", body)
 }

@@ -17,19 +17,22 @@ pub fn Puzzle.new(take title: Title, take grid: Grid) -> Puzzle {
   Puzzle { title, fingerprint: symmetry.fingerprint_of(grid), grid }
 }
 
-pub type Outcome = open
+pub type Minutes = Decimal(2) where 0.01 <= it <= 100_000, "has to be from 0.01 to 100000"
+pub type Outcome = open | solved(Minutes) | wrong(Minutes) | gave_up
 
 // The record that a tester was given a puzzle. Its key is the tester's id and the grid's
 // fingerprint, so there's no room for a second one with the same grid.
 pub data Assignment { puzzle_id: Text, outcome: Outcome }
 pub type AssignmentKey = (Text, Fingerprint)
 
-pub data AssignmentIndexes { open_for: store.Index<Text> }
+pub data AssignmentIndexes { puzzle: store.Index<Text>, open_for: store.Index<Text> }
 
 pub AssignmentIndexes is store.Indexes<AssignmentKey, Assignment> {
-  fn add_keys(edit self, key: AssignmentKey, _assignment: Assignment) {
+  fn add_keys(edit self, key: AssignmentKey, assignment: Assignment) {
+    @puzzle.add(assignment.puzzle_id)
+
     // A tester works on one puzzle at a time.
-    @open_for.add_unique(key.0)
+    if assignment.outcome is :open { @open_for.add_unique(key.0) }
   }
 }
 
@@ -45,7 +48,11 @@ pub State is store.Tables
 
 pub const database = saved_state.Database<State>.new()
 
-// Use this for an id that came from another row.
+// These three are for an id that came from another row.
+pub fn State.tester(self, id: Str) -> Tester {
+  @testers.get(id) else panic("testers are never removed")
+}
+
 pub fn State.puzzle(self, id: Str) -> Puzzle {
   @puzzles.get(id) else panic("puzzles are never removed")
 }
@@ -80,6 +87,9 @@ pub State is saved_state.Stored {
     })
 
     tx.guard_rule("only a tester claims, and only for themselves", own_assignments)
+
+    results_are_final = assignments.all_old_rows(before.assignments, was => was.outcome is :open)
+    tx.guard_rule("a result never changes", results_are_final)
 
     // Together with the table's key, this keeps a tester from getting a grid twice.
     grids_are_recorded = assignments.all_changes(

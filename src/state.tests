@@ -10,6 +10,7 @@ fn sample_state() -> State {
   add_puzzle(edit state, "twin", loose_clues)
   add_puzzle(edit state, "p2", "1... .... .... ....")
   assign(edit state, "ann", "p1")
+  assign(edit state, "ann", "p2", :solved(10))
   state
 }
 
@@ -76,4 +77,9 @@ test "an assignment is kept for good, under its grid's fingerprint" {
       outcome: :open,
     })
   })
+}
+
+test "a result never changes" {
+  expect is_allowed("ann", state => assign(edit state, "ann", "p1", :solved(9)))
+  expect not is_allowed("ann", state => assign(edit state, "ann", "p2", each(:solved(9), :open)))
 }
