@@ -1,7 +1,8 @@
 // What happens to the stored data when a tester claims a puzzle, and when they return it.
 import error
+import ./access
 import ./grid { Rows }
-import ./state { Assignment, AssignmentKey, Minutes, Outcome, State }
+import ./state { Ambiguity, Assignment, AssignmentKey, Minutes, Outcome, State }
 
 // The id of the puzzle that this tester is working on.
 pub fn open_claim(state: State, tester_id: Str) -> Text? {
@@ -16,7 +17,7 @@ pub fn hand_out(edit state: State, tester_id: Str) -> Text {
   }
 
   (puzzle_id, puzzle) = state.puzzles.all().to_list().first_where(((_, offered)) => {
-    not state.assignments.has((tester_id, offered.fingerprint))
+    not state.is_ambiguous(offered) and not state.assignments.has((tester_id, offered.fingerprint))
   }) else fail error.conflict("there's no new puzzle for you", code: "none_left")
 
   state.assignments.insert((tester_id, puzzle.fingerprint), Assignment {
@@ -36,17 +37,23 @@ pub fn take_answer(
   minutes: Minutes,
 ) -> Bool {
   key = key_of_open_claim(state, tester_id, puzzle_id)
-  asked = state.puzzle(puzzle_id).grid
+  puzzle = state.puzzle(puzzle_id)
 
   // An answer of the wrong shape is a slip in sending it, so the tester may try again.
-  if not grid.is_square(answer, asked.side()) {
+  if not grid.is_square(answer, puzzle.grid.side()) {
     refusal = error.bad_request("isn't the same size as the grid", code: "bad_answer")
     fail error.with_field(refusal, "answer")
   }
 
-  is_valid = asked.is_solved_by(answer)
+  is_valid = puzzle.grid.is_solved_by(answer)
   outcome: Outcome = if is_valid { :solved(minutes) } else { :wrong(minutes) }
   state.assignments.put(key, Assignment { puzzle_id, outcome })
+
+  found = access.for_editor_only(answer)
+  if is_valid and found != state.solution_of(puzzle_id) and not state.is_ambiguous(puzzle) {
+    state.ambiguities.insert(puzzle.fingerprint, Ambiguity { puzzle_id, tester_id, answer: found })
+  }
+
   is_valid
 }
 

@@ -1,9 +1,12 @@
 // Tests of the whole server, which find each route by themselves.
 import server/access_test { Customer }
 import server/request_search
-import server/scenarios
-import ./samples { loose_clues }
-import ./scenes { add_puzzle, answer, claim_next, log_in, new_tester, log_in_editor, with_server }
+import server/scenarios { anonymous }
+import server/two_worlds
+import ./samples { loose_clues, other_solution, rows, solution }
+import ./scenes {
+  add_puzzle, answer, claim_next, log_in, log_in_editor, new_tester, puzzle_json, with_server,
+}
 
 // Each tester is a customer, who is kept apart from the others, and the editor is the staff.
 fn set_up_tester(name: Str) -> Customer {
@@ -31,4 +34,22 @@ test "each route keeps testers apart, and out of the editor's routes" with scena
 
 test "no sequence of requests breaks a rule" (seed: request_search.Seed) with scenarios {
   request_search.run(with_server, seed, set_up_tester)
+}
+
+// This plays the scene in two worlds, in which the editor has different solutions. Then the tester
+// and a guest try every route, and the test fails if they're sent anything different.
+test "a tester who has a puzzle can't tell what its solution is" with scenarios {
+  has_answered = each(false, true)
+  two_worlds.run(with_server, worlds => {
+    editor = log_in_editor()
+    ann = new_tester(editor, "ann")
+    _ = worlds.secretly_either(
+      owner: editor,
+      outsiders: [ann, anonymous()],
+      () => editor.post("/puzzles", puzzle_json(rows(loose_clues), rows(solution))),
+      () => editor.post("/puzzles", puzzle_json(rows(loose_clues), rows(other_solution))),
+    )
+    id = claim_next(ann)
+    if has_answered { _ = answer(ann, id, solution) }
+  })
 }

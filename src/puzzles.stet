@@ -14,7 +14,7 @@ pub fn add_routes(edit router: http.Router<Text>) {
 }
 
 data Upload is Json { title: Title, clues: Rows, regions: List<Region>, solution: Rows }
-data Summary is Json { id: Text, title: Text }
+data Summary is Json { id: Text, title: Text, ambiguous: Bool }
 
 fn upload(editor: Editor, request: Request, new: Upload) -> Response {
   new_grid = Grid(new.clues, new.regions) catch flaw {
@@ -31,11 +31,13 @@ fn upload(editor: Editor, request: Request, new: Upload) -> Response {
     id = tx.new_id()
     state.puzzles.insert(id, puzzle)
     state.solutions.insert(id, access.for_editor_only(new.solution))
-    Created(summary(id, puzzle)).respond()
+    Created(summary(state, id, puzzle)).respond()
   })
 }
 
-fn summary(id: Str, puzzle: Puzzle) -> Summary { Summary { id, title: puzzle.title } }
+fn summary(state: State, id: Str, puzzle: Puzzle) -> Summary {
+  Summary { id, title: puzzle.title, ambiguous: state.is_ambiguous(puzzle) }
+}
 
 type PageSize = Int where 1 <= it <= 500
 data Wanted is http.Query { from: Text = "", limit: PageSize = 100 }
@@ -45,7 +47,8 @@ Listing is Json { writes_null = true }
 
 fn list(_: Editor, request: Request, wanted: Wanted) -> Listing {
   database.read(request, state => {
-    page = state.puzzles.all().page(wanted.from, wanted.limit, (id, puzzle) => summary(id, puzzle))
+    page = state.puzzles.all()
+      .page(wanted.from, wanted.limit, (id, puzzle) => summary(state, id, puzzle))
     Listing { puzzles: page.items, next: page.next }
   })
 }
@@ -64,12 +67,17 @@ fn attempts_at(state: State, puzzle_id: Str) -> List<Attempt> {
   })
 }
 
+// `puzzle` is the copy of the grid that the tester had, which says which way up `answer` is.
+data OtherSolution is Json { puzzle: Text, tester: Text, answer: Rows }
+
 data Details {
   id: Text,
   title: Text,
+  ambiguous: Bool,
   clues: Rows,
   regions: List<Region>,
   solution: Rows,
+  other_solution: OtherSolution?,
   attempts: List<Attempt>,
 }
 
@@ -81,9 +89,15 @@ fn show(editor: Editor, request: Request, id: Str) -> Details {
     Details {
       id,
       title: puzzle.title,
+      ambiguous: state.is_ambiguous(puzzle),
       clues: puzzle.grid.clues,
       regions: puzzle.grid.regions,
       solution: access.show_to_editor(editor, state.solution_of(id)),
+      other_solution: state.ambiguities.get(puzzle.fingerprint).map(mark => OtherSolution {
+        puzzle: mark.puzzle_id,
+        tester: state.tester(mark.tester_id).name,
+        answer: access.show_to_editor(editor, mark.answer),
+      }),
       attempts: attempts_at(state, id),
     }
   })

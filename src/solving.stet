@@ -39,6 +39,8 @@ fn show_current(caller: SignedIn<Text>, request: Request) -> Sheet {
 }
 
 data Returned is Json { answer: Rows, minutes: Minutes }
+
+// This doesn't say whether the answer was the editor's, since that would tell of her solution.
 data Verdict is Json { valid: Bool }
 
 fn send_answer(caller: SignedIn<Text>, request: Request, id: Str, sent: Returned) -> Response {

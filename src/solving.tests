@@ -1,6 +1,6 @@
 import tasks
 import server/scenarios { kill, start }
-import ./samples { boxes, loose_clues, mirrored, rotated, rows, solution }
+import ./samples { boxes, loose_clues, mirrored, other_solution, rotated, rows, solution }
 import ./scenes {
   add_puzzle, answer, claim_next, log_in_editor, new_tester, puzzle_json, with_server,
 }
@@ -146,5 +146,30 @@ test "whatever fails, an acknowledged answer is kept, and a retry gets the same 
 
     for sender in senders { expect answer(sender, id).body == `{"valid":true}` }
     expect editor.get("/puzzles/{id}").body.count("solved") == 2
+  })
+}
+
+test "a valid answer that differs marks the puzzle and its copies, and they're given to nobody else"
+    with scenarios {
+  with_server(() => {
+    editor = log_in_editor()
+    id = add_puzzle(editor, loose_clues)
+    testers = ["ann", "bo", "cy", "di"].map(name => new_tester(editor, name))
+    for tester in testers { _ = claim_next(tester) }
+
+    _ = answer(testers[0], id, solution)
+    _ = answer(testers[1], id, "4321 4321 4321 4321")
+    expect editor.get("/puzzles/{id}").json_at("ambiguous") == "false"
+
+    expect answer(testers[2], id, other_solution).body == `{"valid":true}`
+    expect answer(testers[3], id, solution).body == `{"valid":true}`
+    shown = editor.get("/puzzles/{id}")
+    expect shown.json_at("ambiguous") == "true" and shown.text_at("other_solution.tester") == "cy"
+    expect shown.json_at("other_solution.answer") == json.encode(rows(other_solution))
+    expect shown.json_at("solution") == json.encode(rows(solution))
+
+    turned = puzzle_json(rotated(rows(loose_clues)), rotated(rows(solution)))
+    expect editor.post("/puzzles", turned).json_at("ambiguous") == "true"
+    expect new_tester(editor, "ed").post("/claims", "").text_at("error") == "none_left"
   })
 }

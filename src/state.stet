@@ -36,12 +36,17 @@ pub AssignmentIndexes is store.Indexes<AssignmentKey, Assignment> {
   }
 }
 
+// The first valid answer that differed from the editor's. It's kept under the grid's fingerprint,
+// since it shows that every rotated or mirrored copy is ambiguous too.
+pub data Ambiguity { puzzle_id: Text, tester_id: Text, answer: Private<Rows> }
+
 pub type State {
   pub testers: store.Table<Text, Tester> = store.Table(),  // by account id
   pub puzzles: store.Table<Text, Puzzle> = store.Table(),  // by id, which is in order of upload
   pub solutions: store.Table<Text, Private<Rows>> = store.Table(),  // by puzzle id
   pub assignments: store.Table<AssignmentKey, Assignment, store.InMemory, AssignmentIndexes> =
     store.Table(),
+  pub ambiguities: store.Table<Fingerprint, Ambiguity> = store.Table(),
 }
 
 pub State is store.Tables
@@ -61,12 +66,14 @@ pub fn State.solution_of(self, puzzle_id: Str) -> Private<Rows> {
   @solutions.get(puzzle_id) else panic("a puzzle is saved with its solution")
 }
 
+pub fn State.is_ambiguous(self, puzzle: Puzzle) -> Bool { @ambiguities.has(puzzle.fingerprint) }
+
 pub State is saved_state.Stored {
   keeps_members = true
 
   fn rules(before: State, after: State, edit tx: Tx) {
     // A new table won't compile until it's listed here.
-    State { testers, puzzles, solutions, assignments } = after
+    State { testers, puzzles, solutions, assignments, ambiguities } = after
     is_editor = tx.role >= editor_role
 
     editor_adds_testers =
@@ -90,6 +97,19 @@ pub State is saved_state.Stored {
 
     results_are_final = assignments.all_old_rows(before.assignments, was => was.outcome is :open)
     tx.guard_rule("a result never changes", results_are_final)
+
+    marks_are_final = ambiguities.all_old_rows(before.ambiguities, _ => false)
+    tx.guard_rule("an ambiguous puzzle stays ambiguous", marks_are_final)
+
+    marks_have_proof = ambiguities.all_changes(before.ambiguities, (fingerprint, _, now) => {
+      now is some(mark)
+        and assignments.get((tx.user_id, fingerprint)) is some(attempt)
+        and attempt.puzzle_id == mark.puzzle_id
+        and attempt.outcome is :solved(_)
+        and solutions.get(mark.puzzle_id) != some(mark.answer)
+    })
+
+    tx.guard_rule("only a valid answer that differs marks a puzzle", marks_have_proof)
 
     // Together with the table's key, this keeps a tester from getting a grid twice.
     grids_are_recorded = assignments.all_changes(

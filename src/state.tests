@@ -11,6 +11,7 @@ fn sample_state() -> State {
   add_puzzle(edit state, "p2", "1... .... .... ....")
   assign(edit state, "ann", "p1")
   assign(edit state, "ann", "p2", :solved(10))
+  mark(edit state, "p2", other_solution)
   state
 }
 
@@ -25,6 +26,11 @@ fn key_for(state: State, tester_id: Str, puzzle_id: Str) -> AssignmentKey {
 
 fn assign(edit state: State, tester_id: Str, puzzle_id: Str, outcome: Outcome = :open) {
   state.assignments.put(key_for(state, tester_id, puzzle_id), Assignment { puzzle_id, outcome })
+}
+
+fn mark(edit state: State, puzzle_id: Str, answer: Str) {
+  found = Ambiguity { puzzle_id, tester_id: "ann", answer: access.for_editor_only(rows(answer)) }
+  state.ambiguities.put(state.puzzle(puzzle_id).fingerprint, found)
 }
 
 // Returns whether the rules let this user make the edit. "edith" is the editor.
@@ -82,4 +88,22 @@ test "an assignment is kept for good, under its grid's fingerprint" {
 test "a result never changes" {
   expect is_allowed("ann", state => assign(edit state, "ann", "p1", :solved(9)))
   expect not is_allowed("ann", state => assign(edit state, "ann", "p2", each(:solved(9), :open)))
+}
+
+fn may_mark(outcome: Outcome, answer: Str) -> Bool {
+  is_allowed("ann", state => {
+    assign(edit state, "ann", "p1", outcome)
+    mark(edit state, "p1", answer)
+  })
+}
+
+test "only a valid answer that differs marks a puzzle" {
+  expect may_mark(:solved(9), other_solution)
+  expect not may_mark(:solved(9), solution)
+  expect not may_mark(:wrong(9), other_solution)
+}
+
+test "an ambiguous puzzle stays ambiguous" {
+  expect not is_allowed("edith", state => state.ambiguities.clear())
+  expect not is_allowed("ann", state => mark(edit state, "p2", "1243 3412 2134 4321"))
 }
