@@ -1,8 +1,11 @@
 // What happens to the stored data when a tester claims a puzzle, and when they return it.
 import error
 import ./access
+import ./chains
+import ./choosing { Offer }
 import ./grid { Rows }
-import ./state { Ambiguity, Assignment, AssignmentKey, Minutes, Outcome, State }
+import ./results
+import ./state { Ambiguity, Assignment, AssignmentKey, Minutes, Outcome, Puzzle, State }
 
 // The id of the puzzle that this tester is working on.
 pub fn open_claim(state: State, tester_id: Str) -> Text? {
@@ -16,16 +19,36 @@ pub fn hand_out(edit state: State, tester_id: Str) -> Text {
     fail error.conflict("finish your current puzzle first", code: "already_claimed")
   }
 
-  (puzzle_id, puzzle) = state.puzzles.all().to_list().first_where(((_, offered)) => {
-    not state.is_ambiguous(offered) and not state.assignments.has((tester_id, offered.fingerprint))
-  }) else fail error.conflict("there's no new puzzle for you", code: "none_left")
-
-  state.assignments.insert((tester_id, puzzle.fingerprint), Assignment {
-    puzzle_id,
-    outcome: :open,
-  })
-
+  puzzle_id = next_puzzle(state, tester_id)
+    else fail error.conflict("there's no new puzzle for you", code: "none_left")
+  key: AssignmentKey = (tester_id, state.puzzle(puzzle_id).fingerprint)
+  state.assignments.insert(key, Assignment { puzzle_id, outcome: :open })
   puzzle_id
+}
+
+fn next_puzzle(state: State, tester_id: Str) -> Text? {
+  so_far = results.gather(state)
+  groups = chains.find_groups(so_far.solvers)
+  own_group = groups.first_where(group => group.solvers.any(solver => solver.id == tester_id))
+
+  var offers = List<Offer>()
+  for row in state.puzzles.all() {
+    (puzzle_id, puzzle) = (row.key(), row.value())
+    if not may_give(state, tester_id, puzzle) { continue }
+    tally = so_far.tally(puzzle_id)
+    offers.push(Offer {
+      puzzle_id,
+      handed_out: tally.handed_out(),
+      solves: tally.solves,
+      is_in_own_group: own_group is some(group) and group.puzzles.has(puzzle_id),
+    })
+  }
+
+  choosing.choose(offers, so_far.shared_puzzles(tester_id))?.puzzle_id
+}
+
+fn may_give(state: State, tester_id: Str, puzzle: Puzzle) -> Bool {
+  not state.is_ambiguous(puzzle) and not state.assignments.has((tester_id, puzzle.fingerprint))
 }
 
 // Ends the tester's claim on this puzzle, and returns whether the answer is valid.

@@ -25,3 +25,9 @@ pub fn rotated(picture: Rows) -> Rows {
 }
 
 pub fn mirrored(picture: Rows) -> Rows { picture.map(row => row.reversed()) }
+
+// Clues for `solution` that show its first `count` cells. No two counts give the same grid.
+pub fn first_cells(count: Int) -> Text {
+  cells = solution.replace(" ", "").first_bytes(count).pad_end(16, '.')
+  List.filled_by(4, row => copy cells[row * 4..row * 4 + 4]).join(" ")
+}

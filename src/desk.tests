@@ -1,0 +1,78 @@
+import ./samples { boxed, first_cells, other_solution, rows, solution }
+import ./state { Tester }
+
+// The puzzles' ids are "0", "1" and so on, and so are the testers'.
+fn desk_with(clue_counts: [Int], tester_count: Size) -> State {
+  var state = State {}
+  for id in 0..tester_count { state.testers.put("{id}", Tester { name: "tester {id}" }) }
+  for id, count in clue_counts {
+    state.puzzles.put("{id}", Puzzle("A puzzle", boxed(first_cells(count))))
+    state.solutions.put("{id}", access.for_editor_only(rows(solution)))
+  }
+
+  state
+}
+
+fn solve(edit state: State, tester_id: Str, puzzle_id: Str) {
+  expect take_answer(edit state, tester_id, puzzle_id, rows(solution), 10)
+}
+
+fn group_count(state: State) -> Int { chains.find_groups(results.gather(state).solvers).size }
+
+test "testers who start together get different puzzles, and their next ones link them all" {
+  var state = desk_with([1, 2, 3, 4, 5, 6, 7, 8, 9], 4)
+  firsts = List.filled_by(4, tester => hand_out(edit state, "{tester}"))
+  expect firsts == ["0", "1", "2", "3"]
+  for tester, id in firsts { solve(edit state, "{tester}", id) }
+  expect group_count(state) == 4
+
+  for tester in 0..3 {
+    solve(edit state, "{tester}", hand_out(edit state, "{tester}"))
+    expect group_count(state) == 3 - tester
+  }
+}
+
+test "a newcomer repeats three solved puzzles, and then takes a fresh one" {
+  var state = desk_with([1, 2, 3, 4, 5, 6], 2)
+  for _ in 0..5 { solve(edit state, "0", hand_out(edit state, "0")) }
+  for expected in ["0", "1", "2", "5", "3", "4"] {
+    expect hand_out(edit state, "1") == expected
+    solve(edit state, "1", expected)
+  }
+}
+
+type Few = Int where 0 <= it < 3
+type Ending = usual_answer | other_answer | wrong_answer | gives_up
+
+// Puzzles "1" and "2" are the same grid, and `other_solution` only solves "0".
+test "a tester gets each grid once, and is refused only when none is left" (
+  turns: List<(Few, Ending)>,
+) {
+  counts = [0, 5, 5, 6]
+  var state = desk_with(counts, 3), had = List.filled(3, Set<Int>()), is_marked = false
+  for (tester, ending) in turns {
+    left = counts.filter(count => not had[tester].has(count) and not (is_marked and count == 0))
+    if left.is_empty() {
+      expect hand_out(edit state, "{tester}") fails error.Error { status: 409, .. }
+      continue
+    }
+
+    id = hand_out(edit state, "{tester}")
+    count = counts[id.to_int() else panic("an id is a number")]
+    expect left.has(count)
+    had[tester].add(count)
+    match ending {
+      :usual_answer => solve(edit state, "{tester}", id)
+      :other_answer => {
+        expect take_answer(edit state, "{tester}", id, rows(other_solution), 10) == (count == 0)
+        if count == 0 { is_marked = true }
+      }
+      :wrong_answer => {
+        expect not take_answer(edit state, "{tester}", id, rows("1111 2222 3333 4444"), 10)
+      }
+      :gives_up => give_up(edit state, "{tester}", id)
+    }
+
+    expect state.ambiguities.size() == if is_marked { 1 } else { 0 }
+  }
+}
