@@ -1,0 +1,107 @@
+import random
+import ./chains { Solver }
+
+// A row is a tester and a column is a puzzle, with 0 where they haven't solved it.
+fn groups_of(minutes: [List<Int>]) -> List<Group> {
+  var solvers = List<Solver>()
+  for tester, row in minutes {
+    var times = Map<Text, Minutes>()
+    for puzzle, time in row {
+      if time > 0 { times["{puzzle}"] = Minutes.units(time * 100) }
+    }
+
+    solvers.push(Solver { id: "{tester}", times })
+  }
+
+  chains.find_groups(solvers)
+}
+
+// The columns' scores, for a table that's all one group.
+fn scores_of(minutes: [List<Int>]) -> List<Score> {
+  [group] = groups_of(minutes) else panic("it isn't one group")
+  grades = grade(group)
+  List.filled_by(minutes[0].size, at => grades.difficulty.get("{at}") else panic("not graded"))
+}
+
+fn difficulties(minutes: [List<Int>]) -> List<Hundredths> {
+  scores_of(minutes).map(score => amount_of(score) else panic("too large"))
+}
+
+test "a median is the middle score, or halfway between the middle two" {
+  expect median([7]) == 7 and median([900, 1, 3]) == 3 and median([2, 900, -5, 4]) == 3
+}
+
+test "a lone tester's times are taken as they are" {
+  expect difficulties([[12, 5, 100_000]]) == [12, 5, 100_000]
+}
+
+// The second tester is four times as slow, so the last puzzle took longest but is the easiest.
+test "one shared puzzle is enough to take a tester's speed out" {
+  expect difficulties([[8, 9, 10, 0, 0], [0, 0, 40, 24, 20]]) == [16, 18, 20, 12, 10]
+}
+
+test "one tester's bad day doesn't move a puzzle, whoever and whichever it is" {
+  var minutes: List<List<Int>> = [[5, 10, 15], [10, 20, 30], [20, 40, 60]]
+  minutes[each(0..3)][each(0..3)] = each(1, 5_000)
+  expect difficulties(minutes) == [10, 20, 30]
+}
+
+test "a long chain of absurd times is still put in order" {
+  minutes = List.filled_by(200, tester => {
+    List.filled_by(201, puzzle => if puzzle == tester {
+      1
+    } else if puzzle == tester + 1 {
+      100_000
+    } else {
+      0
+    })
+  })
+
+  scores = scores_of(minutes)
+  expect scores.is_sorted() and amount_of(scores[200]) is none
+}
+
+// Each tester has the puzzle with their own number and the next, and perhaps others. So there's
+// always a chain.
+fn random_table(edit rng: random.Rng, testers: Size, time: fn(Int, Int) -> Int) -> List<List<Int>> {
+  rarity = 1 + rng.below(8)
+  List.filled_by(testers, tester => List.filled_by(testers + 1, puzzle => {
+    is_solved = 0 <= puzzle - tester <= 1 or rng.below(rarity) == 0
+    if is_solved { time(tester, puzzle) } else { 0 }
+  }))
+}
+
+// Scores are rounded at each step. This allows for one part in ten million.
+const rounding = 100
+
+type Testers = Int where 1 <= it <= 12
+
+test "if testers keep a steady pace, the true difficulties are found" (
+  seed: u64,
+  testers: Testers,
+) {
+  var rng = random.new(seed)
+  slowness = List.filled_by(testers, _ => 1 + rng.below(10))
+  truth = List.filled_by(testers + 1, _ => 1 + rng.below(90))
+  scores =
+    scores_of(random_table(edit rng, testers, (tester, puzzle) => slowness[tester] * truth[puzzle]))
+  for at, score in scores {
+    true_gap = (F64(truth[at]) / F64(truth[0])).ln() * 1_000_000_000.0
+    expect (F64(score - scores[0]) - true_gap).abs() <= F64(rounding)
+  }
+}
+
+test "however erratic the times, slowing one tester down moves no puzzle against another" (
+  seed: u64,
+  testers: Testers,
+) {
+  var rng = random.new(seed), noise = random.new(seed +% 1)
+  var minutes = random_table(edit rng, testers, (_, _) => 1 + noise.below(90))
+  before = scores_of(minutes)
+  (slowed, factor) = (rng.below(testers), 2 + rng.below(9))
+  for edit time in minutes[slowed] { time *= factor }
+  after = scores_of(minutes)
+  for at in 0..before.size {
+    expect ((after[at] - after[0]) - (before[at] - before[0])).abs() <= rounding
+  }
+}
