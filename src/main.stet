@@ -13,6 +13,7 @@ import server/saved_state
 import ./access
 import ./accounts
 import ./puzzles
+import ./running_order
 import ./solving
 import ./state { database, editor_role }
 
@@ -22,6 +23,7 @@ claim never uses private_rows.read_as except [access.show_to_editor]
 fn add_routes(edit router: http.Router<Text>) {
   accounts.add_routes(edit router)
   puzzles.add_routes(edit router)
+  running_order.add_routes(edit router)
   solving.add_routes(edit router)
   router.health("/healthz", () => true)
 }

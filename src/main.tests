@@ -22,7 +22,7 @@ fn set_up_tester(name: Str) -> Customer {
   Customer {
     people: [tester],
     staff: [editor],
-    staff_only: ["/testers/*", "/puzzles/*"],
+    staff_only: ["/testers/*", "/puzzles/*", "/running-order"],
     leavers: [(spare, spare.new_request("POST", "/logout", ""))],
   }
 }

@@ -1,0 +1,98 @@
+import server/scenarios { kill, start }
+import ./desk
+import ./samples { boxed, first_cells, other_solution, rows, solution }
+import ./scenes { add_puzzle, answer, claim_next, log_in_editor, new_tester, with_server }
+import ./state { Assignment, AssignmentKey, Outcome, Puzzle, Tester }
+
+// Takes a tester's name, a puzzle from "a" to "d", and how that attempt ended.
+fn state_after(attempts: [(Str, Str, Outcome)]) -> State {
+  var state = State {}
+  for at, id in ["a", "b", "c", "d"] { state.puzzles.put(id, Puzzle(id, boxed(first_cells(at)))) }
+  for (name, puzzle_id, outcome) in attempts {
+    state.testers.put(name, Tester { name })
+    key: AssignmentKey = (name, state.puzzle(puzzle_id).fingerprint)
+    state.assignments.put(key, Assignment { puzzle_id, outcome })
+  }
+
+  state
+}
+
+fn orders(state: State) -> List<Text> {
+  propose(state).groups.map(group => group.puzzles.map(puzzle => puzzle.id).join(""))
+}
+
+test "testers who share no puzzle get separate orders, the longest first" {
+  state = state_after([("ann", "a", :solved(5)), ("bo", "b", :solved(9)), ("bo", "c", :solved(7))])
+  expect orders(state) == ["cb", "a"]
+  expect propose(state).unranked == [Unranked { id: "d", title: "d", reason: :not_yet_solved }]
+}
+
+test "only a solve links two testers" {
+  link: Outcome = each(:open, :gave_up, :wrong(3), :solved(3))
+  state = state_after([("ann", "a", :solved(5)), ("bo", "b", :solved(9)), ("ann", "b", link)])
+  expect orders(state).sorted() == if link is :solved(_) { ["ba"] } else { ["a", "b"] }
+}
+
+test "an ambiguous puzzle isn't ranked, and links nobody" {
+  var state = state_after([
+    ("ann", "a", :solved(5)),
+    ("ann", "b", :solved(5)),
+    ("bo", "a", :open),
+    ("bo", "c", :solved(9)),
+  ])
+  state.solutions.put("a", access.for_editor_only(rows(solution)))
+  expect desk.take_answer(edit state, "bo", "a", rows(other_solution), 4)
+  expect orders(state).sorted() == ["b", "c"]
+  expect propose(state).unranked[0] == Unranked { id: "a", title: "a", reason: :ambiguous }
+}
+
+test "a puzzle that most testers failed goes last, however quick its one solve was" {
+  one_each: List<(Str, Str, Outcome)> = [
+    ("ann", "a", :solved(1)),
+    ("ann", "b", :solved(50)),
+    ("bo", "a", :gave_up),
+  ]
+  expect orders(state_after(one_each)) == ["ab"]
+  expect orders(state_after(one_each + [("cy", "a", :wrong(2))])) == ["ba"]
+}
+
+test "puzzles that tie stay in order of upload" {
+  expect orders(state_after([
+    ("ann", "c", :solved(5)),
+    ("ann", "a", :solved(5)),
+    ("ann", "b", :solved(5)),
+  ])) == ["abc"]
+}
+
+// Bo is four times as slow as Ann, and only he solves the easiest puzzle. It takes him longer than
+// any takes her.
+test "a slow tester's puzzle is still found to be the gentlest" with scenarios {
+  with_server(() => {
+    editor = log_in_editor()
+    expect editor.get("/running-order").body == `{"groups":[],"unranked":[]}`
+    ids = List.filled_by(4, count => add_puzzle(editor, first_cells(count)))
+    true_minutes = Map.of_pairs([(ids[0], 18), (ids[1], 10), (ids[2], 14), (ids[3], 6)])
+    (ann, bo) = (new_tester(editor, "ann"), new_tester(editor, "bo"))
+    for turn in 0..7 {
+      id = claim_next(if turn < 3 { ann } else { bo })
+      minutes = true_minutes.get(id) else panic("not uploaded")
+      _ = if turn < 3 {
+        answer(ann, id, minutes: minutes / 2)
+      } else {
+        answer(bo, id, minutes: minutes * 2)
+      }
+    }
+
+    kill()
+    start([])
+    order = editor.get("/running-order")
+    for place, at in [3, 1, 2, 0] {
+      expect order.text_at("groups.0.puzzles.{place}.id") == ids[at]
+      expect order.json_at("groups.0.puzzles.{place}.minutes") == "{6 + 4 * place}.00"
+    }
+
+    expect order.json_at("groups.0.testers")
+      == `[{"name":"ann","slowness":0.50,"solves":3},{"name":"bo","slowness":2.00,"solves":4}]`
+    expect ann.get("/running-order").status() == 403
+  })
+}
