@@ -48,7 +48,9 @@ fn next_puzzle(state: State, tester_id: Str) -> Text? {
 }
 
 fn may_give(state: State, tester_id: Str, puzzle: Puzzle) -> Bool {
-  not state.is_ambiguous(puzzle) and not state.assignments.has((tester_id, puzzle.fingerprint))
+  not puzzle.is_withdrawn
+    and not state.is_ambiguous(puzzle)
+    and not state.assignments.has((tester_id, puzzle.fingerprint))
 }
 
 // Ends the tester's claim on this puzzle, and returns whether the answer is valid.

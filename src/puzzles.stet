@@ -11,10 +11,11 @@ pub fn add_routes(edit router: http.Router<Text>) {
   router.write("POST /puzzles", upload)
   router.read("GET /puzzles", list)
   router.read("GET /puzzles/:id", show)
+  router.write("DELETE /puzzles/:id", withdraw)
 }
 
 data Upload is Json { title: Title, clues: Rows, regions: List<Region>, solution: Rows }
-data Summary is Json { id: Text, title: Text, ambiguous: Bool }
+data Summary is Json { id: Text, title: Text, ambiguous: Bool, withdrawn: Bool }
 
 fn upload(editor: Editor, request: Request, new: Upload) -> Response {
   new_grid = Grid(new.clues, new.regions) catch flaw {
@@ -36,7 +37,12 @@ fn upload(editor: Editor, request: Request, new: Upload) -> Response {
 }
 
 fn summary(state: State, id: Str, puzzle: Puzzle) -> Summary {
-  Summary { id, title: puzzle.title, ambiguous: state.is_ambiguous(puzzle) }
+  Summary {
+    id,
+    title: puzzle.title,
+    ambiguous: state.is_ambiguous(puzzle),
+    withdrawn: puzzle.is_withdrawn,
+  }
 }
 
 type PageSize = Int where 1 <= it <= 500
@@ -74,6 +80,7 @@ data Details {
   id: Text,
   title: Text,
   ambiguous: Bool,
+  withdrawn: Bool,
   clues: Rows,
   regions: List<Region>,
   solution: Rows,
@@ -90,6 +97,7 @@ fn show(editor: Editor, request: Request, id: Str) -> Details {
       id,
       title: puzzle.title,
       ambiguous: state.is_ambiguous(puzzle),
+      withdrawn: puzzle.is_withdrawn,
       clues: puzzle.grid.clues,
       regions: puzzle.grid.regions,
       solution: access.show_to_editor(editor, state.solution_of(id)),
@@ -100,5 +108,16 @@ fn show(editor: Editor, request: Request, id: Str) -> Details {
       }),
       attempts: attempts_at(state, id),
     }
+  })
+}
+
+// The puzzle stays on record, since its times still show how fast its testers are.
+fn withdraw(editor: Editor, request: Request, id: Str) -> Response {
+  database.write(request, editor, (state, _) => {
+    if not state.puzzles.update(id, puzzle => { puzzle.is_withdrawn = true }) {
+      fail error.not_found()
+    }
+
+    http.empty(204)
   })
 }

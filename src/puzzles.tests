@@ -1,6 +1,8 @@
 import server/scenarios { kill, start }
 import ./samples { boxes, loose_clues, rows, solution }
-import ./scenes { add_puzzle, log_in_editor, new_tester, puzzle_json, with_server }
+import ./scenes {
+  add_puzzle, answer, claim_next, log_in_editor, new_tester, puzzle_json, with_server,
+}
 
 test "the editor gets back what she uploaded, even after a crash" with scenarios {
   with_server(() => {
@@ -47,5 +49,25 @@ test "a tester can't upload or look up puzzles" with scenarios {
     expect ann.post("/puzzles", puzzle_json(rows(loose_clues), rows(solution))).status() == 403
     expect ann.get("/puzzles").status() == 403
     expect ann.get("/puzzles/{id}").status() == 403
+  })
+}
+
+test "a withdrawn puzzle goes to nobody new, and still counts as had" with scenarios {
+  with_server(() => {
+    editor = log_in_editor()
+    id = add_puzzle(editor, loose_clues)
+    (ann, bo) = (new_tester(editor, "ann"), new_tester(editor, "bo"))
+    _ = claim_next(ann)
+    expect ann.delete("/puzzles/{id}").status() == 403
+    expect editor.delete("/puzzles/unknown").status() == 404
+    expect editor.delete("/puzzles/{id}").status() == 204
+    expect editor.get("/puzzles").json_at("puzzles.0.withdrawn") == "true"
+    expect editor.get("/running-order").body == `{"groups":[],"unranked":[]}`
+    expect bo.post("/claims", "").text_at("error") == "none_left"
+    expect answer(ann, id).status() == 200
+
+    again = add_puzzle(editor, loose_clues)
+    expect ann.post("/claims", "").text_at("error") == "none_left"
+    expect claim_next(bo) == again
   })
 }

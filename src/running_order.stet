@@ -39,12 +39,14 @@ type Reason = ambiguous | not_yet_solved
 
 fn propose(state: State) -> RunningOrder {
   so_far = results.gather(state)
-  groups = chains.find_groups(so_far.solvers).map(group => rank(state, so_far, group))
+  groups = chains.find_groups(so_far.solvers)
+    .map(group => rank(state, so_far, group))
+    .filter(group => not group.puzzles.is_empty())
 
   var unranked = List<Unranked>()
   for row in state.puzzles.all() {
     (id, puzzle) = (row.key(), row.value())
-    if so_far.tally(id).solves > 0 { continue }
+    if puzzle.is_withdrawn or so_far.tally(id).solves > 0 { continue }
     reason: Reason = if state.is_ambiguous(puzzle) { :ambiguous } else { :not_yet_solved }
     unranked.push(Unranked { id, title: puzzle.title, reason })
   }
@@ -56,9 +58,10 @@ fn rank(state: State, so_far: Results, group: Group) -> RankedGroup {
   claim every puzzle in result.puzzles { group.puzzles.has(puzzle.id) }
 
   grades = grading.grade(group)
+  kept = grades.difficulty.entry_list().filter(entry => not state.puzzle(entry.key).is_withdrawn)
 
   // Ids are in order of upload, which settles a tie.
-  in_order = grades.difficulty.entry_list().sorted_by(entry => {
+  in_order = kept.sorted_by(entry => {
     (is_mostly_unsolved(so_far.tally(entry.key)), entry.value, entry.key[..])
   })
 

@@ -46,6 +46,21 @@ test "an ambiguous puzzle isn't ranked, and links nobody" {
   expect propose(state).unranked[0] == Unranked { id: "a", title: "a", reason: :ambiguous }
 }
 
+test "a withdrawn puzzle isn't listed, but still links its testers" {
+  var state = state_after([
+    ("ann", "a", :solved(5)),
+    ("ann", "b", :solved(5)),
+    ("bo", "a", :solved(20)),
+    ("bo", "c", :solved(8)),
+    ("cy", "d", :solved(1)),
+  ])
+  for id in ["a", "d"] {
+    expect state.puzzles.update(id, puzzle => { puzzle.is_withdrawn = true })
+  }
+
+  expect orders(state) == ["cb"] and propose(state).unranked.is_empty()
+}
+
 test "a puzzle that most testers failed goes last, however quick its one solve was" {
   one_each: List<(Str, Str, Outcome)> = [
     ("ann", "a", :solved(1)),

@@ -11,7 +11,7 @@ pub const editor_role = 1
 pub data Tester { name: Text }
 
 pub type Title = Text where 1 <= it.char_count() <= 200, "has to be 1 to 200 characters"
-pub data Puzzle { title: Title, grid: Grid, fingerprint: Fingerprint }
+pub data Puzzle { title: Title, grid: Grid, fingerprint: Fingerprint, is_withdrawn: Bool = false }
 
 pub fn Puzzle.new(take title: Title, take grid: Grid) -> Puzzle {
   Puzzle { title, fingerprint: symmetry.fingerprint_of(grid), grid }
@@ -80,11 +80,15 @@ pub State is saved_state.Stored {
       testers.all_changes(before.testers, (_, was, _) => is_editor and was is none)
     tx.guard_rule("only the editor adds testers, and they stay on record", editor_adds_testers)
 
-    editor_adds_puzzles = puzzles.all_changes(
-      before.puzzles,
-      (id, was, _) => is_editor and was is none and solutions.has(id),
-    )
-    tx.guard_rule("only the editor adds puzzles, each with its solution", editor_adds_puzzles)
+    editor_keeps_puzzles =
+      puzzles.all_changes(before.puzzles, (id, _, _) => is_editor and solutions.has(id))
+    tx.guard_rule("only the editor saves puzzles, each with its solution", editor_keeps_puzzles)
+
+    grids_are_fixed = puzzles.all_changes(before.puzzles, (_, was, now) => {
+      was is none or (now?.grid == was?.grid and now?.fingerprint == was?.fingerprint)
+    })
+
+    tx.guard_rule("a puzzle's grid never changes", grids_are_fixed)
 
     solutions_are_fixed = solutions.all_old_rows(before.solutions, _ => false)
     tx.guard_rule("a solution never changes", solutions_are_fixed)

@@ -51,9 +51,13 @@ test "only the editor adds testers, and they stay on record" {
 
 const other_clues = "123. .... .... ...."
 
-test "only the editor adds puzzles, each with its solution" {
+test "only the editor saves puzzles, each with its solution" {
   expect is_allowed("edith", state => add_puzzle(edit state, "new", other_clues))
   expect not is_allowed("ann", state => add_puzzle(edit state, "new", other_clues))
+  expect not is_allowed("ann", state => {
+    _ = state.puzzles.update("p1", puzzle => { puzzle.is_withdrawn = true })
+  })
+
   expect not is_allowed("edith", state => {
     add_puzzle(edit state, "new", other_clues)
     state.solutions.remove("new")
