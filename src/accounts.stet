@@ -1,5 +1,6 @@
 // Logging in, and the testers' accounts. Nobody can sign up by themselves, since someone with two
 // accounts could get the same grid twice.
+import error
 import json { Json }
 import server/http { Anyone, Created, NoLimit, Reply, Request, Response, SignedIn }
 import server/members
@@ -9,11 +10,14 @@ import ./state { database, Tester }
 
 pub fn add_routes(edit router: http.Router<Text>) {
   router.write("POST /logout", log_out)
+  router.read("GET /testers", list_testers)
+  router.write("DELETE /testers/:id", dismiss)
 
   // These hash a password, so they get a longer time limit.
   router.with(members.slow, group => {
     group.write("POST /login", log_in)
     group.write("POST /testers", add_tester)
+    group.write("PUT /testers/:id/password", reset_password)
   })
 }
 
@@ -27,7 +31,7 @@ fn log_out(caller: SignedIn<Text>, request: Request) -> Response {
 }
 
 data NewTester is Json { name: Text, password: Text }
-data TesterView is Json { id: Text, name: Text }
+data TesterView is Json { id: Text, name: Text, dismissed: Bool = false }
 
 fn add_tester(editor: Editor, request: Request, new: NewTester) -> Response {
   password = members.hash_password(new.password, database)
@@ -35,5 +39,39 @@ fn add_tester(editor: Editor, request: Request, new: NewTester) -> Response {
     member = members.add_account(edit tx, new.name, password, database)
     state.testers.insert(member.id, Tester { name: member.name })
     Created(TesterView { id: member.id, name: member.name }).respond()
+  })
+}
+
+data Roster is Json { testers: List<TesterView> }
+
+fn list_testers(_: Editor, request: Request) -> Roster {
+  rows = database.read(request, state => state.testers.all().to_list())
+  accounts = database.members()
+  testers = rows.map(((id, tester)) => {
+    account = accounts.get(id) else panic("accounts are never removed")
+    TesterView { id, name: tester.name, dismissed: account.disabled }
+  })
+
+  Roster { testers: testers.sorted_by(tester => tester.name[..]) }
+}
+
+data NewPassword is Json { password: Text }
+
+// A tester who forgets their password keeps their account, and so the record of what they've had.
+fn reset_password(editor: Editor, request: Request, id: Str, new: NewPassword) -> Response {
+  password = members.hash_password(new.password, database)
+  database.write(request, editor, (state, tx) => {
+    _ = error.found(state.testers.get(id))
+    members.set_password(edit tx, id, password, members.as_staff(editor), database)
+    http.empty(204)
+  })
+}
+
+// Their results are kept, since the grades rest on them.
+fn dismiss(editor: Editor, request: Request, id: Str) -> Response {
+  database.write(request, editor, (state, tx) => {
+    _ = error.found(state.testers.get(id))
+    members.disable(edit tx, id, members.as_staff(editor), database)
+    http.empty(204)
   })
 }

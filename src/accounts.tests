@@ -1,5 +1,8 @@
 import server/scenarios { anonymous, kill, start }
-import ./scenes { new_tester, credentials, log_in_editor, with_server }
+import ./samples { loose_clues }
+import ./scenes {
+  add_puzzle, answer, claim_next, new_tester, credentials, log_in_editor, with_server,
+}
 
 test "only the editor adds testers, and a name is used once" with scenarios {
   with_server(() => {
@@ -17,5 +20,35 @@ test "a tester's account survives a crash" with scenarios {
     kill()
     start([])
     expect anonymous().post("/login", credentials("ann")).status() == 200
+  })
+}
+
+test "a tester who is given a new password still can't have a grid again" with scenarios {
+  with_server(() => {
+    editor = log_in_editor()
+    (puzzle, ann) = (add_puzzle(editor, loose_clues), new_tester(editor, "ann"))
+    _ = answer(ann, claim_next(ann))
+    path = "/testers/{editor.get("/testers").text_at("testers.0.id")}/password"
+    expect editor.put("/testers/{puzzle}/password", `{"password":"a newer one"}`).status() == 404
+    expect editor.put(path, `{"password":"a newer one"}`).status() == 204
+
+    expect ann.post("/claims", "").status() == 401
+    again = ann.with_login(anonymous().post("/login", `{"name":"ann","password":"a newer one"}`))
+    expect again.post("/claims", "").text_at("error") == "none_left"
+  })
+}
+
+test "a dismissed tester is shut out, and their times are kept" with scenarios {
+  with_server(() => {
+    editor = log_in_editor()
+    (puzzle, ann) = (add_puzzle(editor, loose_clues), new_tester(editor, "ann"))
+    _ = answer(ann, claim_next(ann))
+    id = editor.get("/testers").text_at("testers.0.id")
+    expect editor.delete("/testers/{id}").status() == 204
+
+    expect ann.post("/claims", "").status() == 401
+    expect anonymous().post("/login", credentials("ann")).status() == 403
+    expect editor.get("/testers").json_at("testers.0.dismissed") == "true"
+    expect editor.get("/running-order").text_at("groups.0.puzzles.0.id") == puzzle
   })
 }
