@@ -1,0 +1,125 @@
+#!/usr/bin/env python3
+"""Sends the largest puzzle that's allowed through the built server. Then has testers of very different
+speeds work through a book at once, and checks that the running order is close to the truth.
+
+To time a larger desk, set PUZZLES, TESTERS and TURNS (the number of puzzles for each tester).
+"""
+import http.client, json, math, os, random, subprocess, time
+from concurrent.futures import ThreadPoolExecutor
+
+PUZZLES = int(os.environ.get("PUZZLES", 120))
+TESTERS = int(os.environ.get("TESTERS", 12))
+TURNS = int(os.environ.get("TURNS", 50))
+slowest = {}
+
+
+def call(token, method, path, body=None, indent=None):
+    connection = http.client.HTTPConnection("127.0.0.1", int(os.environ["PORT"]), timeout=60)
+    headers = {"Content-Type": "application/json"}
+    if token:
+        headers["Authorization"] = f"Bearer {token}"
+    began = time.monotonic()
+    connection.request(method, path, body and json.dumps(body, indent=indent), headers)
+    reply = connection.getresponse()
+    text = reply.read()
+    connection.close()
+    route = f"{method} /{path.split('/')[1]}{'/…' if path.count('/') > 1 else ''}"
+    slowest[route] = max(slowest.get(route, 0), time.monotonic() - began)
+    assert reply.status < 300, (method, path, reply.status, text)
+    return json.loads(text) if text else None
+
+
+def log_in(name):
+    return call(None, "POST", "/login", {"name": name, "password": f"{name} password"})["token"]
+
+
+def add_tester(editor, name):
+    call(editor, "POST", "/testers", {"name": name, "password": f"{name} password"})
+    return log_in(name)
+
+
+def make_puzzle(rng, box):
+    side = box * box
+    numbers = rng.sample(range(1, side + 1), side)
+    solution = [[numbers[(r * box + r // box + c) % side] for c in range(side)] for r in range(side)]
+    clues = [[n if rng.random() < 0.5 else 0 for n in row] for row in solution]
+    regions = [
+        [(b // box * box + i // box, b % box * box + i % box) for i in range(side)]
+        for b in range(side)
+    ]
+    return {"title": "A puzzle", "clues": clues, "regions": regions, "solution": solution}
+
+
+def rank_correlation(ids, true_minutes):
+    true_place = {id: place for place, id in enumerate(sorted(ids, key=true_minutes.get))}
+    squares = sum((place - true_place[id]) ** 2 for place, id in enumerate(ids))
+    return 1 - 6 * squares / (len(ids) ** 3 - len(ids))
+
+
+def grade_a_book(editor, rng):
+    solutions, true_minutes = {}, {}
+    for _ in range(PUZZLES):
+        puzzle = make_puzzle(rng, 3)
+        id = call(editor, "POST", "/puzzles", puzzle)["id"]
+        solutions[id], true_minutes[id] = puzzle["solution"], 5 * 8 ** rng.random()
+
+    # A time is usually within a tenth of the truth, but one in twenty is tripled by a distraction.
+    def work(number, token):
+        luck, slowness, had = random.Random(number), 10 ** (number / TESTERS), set()
+        for _ in range(TURNS):
+            id = call(token, "POST", "/claims")["id"]
+            assert id not in had
+            had.add(id)
+            noise = math.exp(luck.gauss(0, 0.1)) * (3 if luck.random() < 0.05 else 1)
+            sent = {"answer": solutions[id], "minutes": round(true_minutes[id] * slowness * noise, 2)}
+            assert call(token, "POST", f"/claims/{id}/answer", sent) == {"valid": True}
+
+    tokens = [add_tester(editor, f"tester{number}") for number in range(TESTERS)]
+    with ThreadPoolExecutor(12) as pool:
+        list(pool.map(work, range(TESTERS), tokens))
+
+    [group] = call(editor, "GET", "/running-order")["groups"]
+    assert len(group["puzzles"]) == PUZZLES
+    assert sum(puzzle["solves"] for puzzle in group["puzzles"]) == TESTERS * TURNS
+    agreement = rank_correlation([puzzle["id"] for puzzle in group["puzzles"]], true_minutes)
+    print(f"rank correlation with the truth: {agreement:.3f}")
+    assert agreement > 0.95
+    call(editor, "GET", "/puzzles?limit=500")
+    call(editor, "GET", "/testers")
+
+
+def solve_the_largest(editor, rng):
+    puzzle = make_puzzle(rng, 5)
+    puzzle["title"] = "é" * 200
+    where = lambda n: [(r, row.index(n)) for r, row in enumerate(puzzle["solution"])]
+    places = [where(n) for n in range(1, 26)]
+    puzzle["regions"] += [[rng.choice(cells) for cells in places] for _ in range(75)]
+    id = call(editor, "POST", "/puzzles", puzzle, indent=4)["id"]
+
+    tester = add_tester(editor, "last")
+    assert call(tester, "POST", "/claims")["id"] == id
+    sent = {"answer": puzzle["solution"], "minutes": 100000}
+    assert call(tester, "POST", f"/claims/{id}/answer", sent) == {"valid": True}
+    assert len(call(editor, "GET", f"/puzzles/{id}")["regions"]) == 100
+    call(editor, "DELETE", f"/puzzles/{id}")
+
+
+def main():
+    editor_account = {"EDITOR_NAME": "edith", "EDITOR_PASSWORD": "edith password"}
+    with open("server.log", "w") as log:
+        server = subprocess.Popen(
+            [os.environ["PROGRAM"]], env=os.environ | editor_account, stdout=subprocess.PIPE, stderr=log
+        )
+    try:
+        assert server.stdout.readline(), "the server didn't start"
+        editor, rng = log_in("edith"), random.Random(1)
+        solve_the_largest(editor, rng)
+        grade_a_book(editor, rng)
+        for route, seconds in slowest.items():
+            print(f"slowest {route}: {seconds * 1000:.0f} ms")
+    finally:
+        server.terminate()
+        server.wait()
+
+
+main()
