@@ -15,42 +15,67 @@ pub fn open_claim(state: State, tester_id: Str) -> Text? {
 
 // Gives the tester a puzzle whose grid they haven't had, and returns its id.
 pub fn hand_out(edit state: State, tester_id: Str) -> Text {
+  claim if succeeds {
+    state.puzzles.row(result) is some(given)
+      and is_new_to(old state, tester_id, given)
+      and state.assignments.row((tester_id, given.fingerprint)) is not none
+  }
+
   if open_claim(state, tester_id) is not none {
     fail error.conflict("finish your current puzzle first", code: "already_claimed")
   }
 
-  puzzle_id = next_puzzle(state, tester_id)
+  puzzle_id = best_for(state, tester_id, available_to(state, tester_id))
     else fail error.conflict("there's no new puzzle for you", code: "none_left")
   key: AssignmentKey = (tester_id, state.puzzle(puzzle_id).fingerprint)
   state.assignments.insert(key, Assignment { puzzle_id, outcome: :open })
   puzzle_id
 }
 
-fn next_puzzle(state: State, tester_id: Str) -> Text? {
+// The ids of the puzzles that this tester may be given, oldest first.
+fn available_to(state: State, tester_id: Str) -> List<Text> {
+  claim every id in result {
+    state.puzzles.row(id) is some(puzzle) and is_new_to(state, tester_id, puzzle)
+  }
+
+  claim every id: Text {
+    if state.puzzles.row(id) is some(puzzle) and is_new_to(state, tester_id, puzzle) {
+      result.has(id)
+    }
+  }
+
+  state.puzzles.all().keys().filter(id => {
+    puzzle = state.puzzle(id)
+    not puzzle.is_withdrawn
+      and not state.is_ambiguous(puzzle)
+      and not state.assignments.has((tester_id, puzzle.fingerprint))
+  })
+}
+
+fn best_for(state: State, tester_id: Str, puzzle_ids: [Text]) -> Text? {
+  claim if result is some(id) { puzzle_ids.has(id) } else { puzzle_ids.is_empty() }
+
   so_far = results.gather(state)
   groups = chains.find_groups(so_far.solvers)
   own_group = groups.first_where(group => group.solvers.any(solver => solver.id == tester_id))
-
-  var offers = List<Offer>()
-  for row in state.puzzles.all() {
-    (puzzle_id, puzzle) = (row.key(), row.value())
-    if not may_give(state, tester_id, puzzle) { continue }
+  offers = puzzle_ids.map(puzzle_id => {
     tally = so_far.tally(puzzle_id)
-    offers.push(Offer {
+    Offer {
       puzzle_id,
       handed_out: tally.handed_out(),
       solves: tally.solves,
       is_in_own_group: own_group is some(group) and group.puzzles.has(puzzle_id),
-    })
-  }
+    }
+  })
 
   choosing.choose(offers, so_far.shared_puzzles(tester_id))?.puzzle_id
 }
 
-fn may_give(state: State, tester_id: Str, puzzle: Puzzle) -> Bool {
-  not puzzle.is_withdrawn
-    and not state.is_ambiguous(puzzle)
-    and not state.assignments.has((tester_id, puzzle.fingerprint))
+// The puzzle is still being tested, and the tester has had no grid with its fingerprint.
+spec fn is_new_to(state: State, tester_id: Str, puzzle: Puzzle) -> Bool {
+  state.assignments.row((tester_id, puzzle.fingerprint)) is none
+    and state.ambiguities.row(puzzle.fingerprint) is none
+    and not puzzle.is_withdrawn
 }
 
 // Ends the tester's claim on this puzzle, and returns whether the answer is valid.
@@ -61,6 +86,18 @@ pub fn take_answer(
   answer: Rows,
   minutes: Minutes,
 ) -> Bool {
+  claim if succeeds {
+    state.puzzles.row(puzzle_id) is some(asked)
+      and result == grid.solves(asked.grid, answer)
+      and state.assignments.row((tester_id, asked.fingerprint))?.outcome
+        == if result { :solved(minutes) } else { :wrong(minutes) }
+  }
+
+  claim if succeeds and state.puzzles.row(puzzle_id) is some(asked) {
+    differs = state.solutions.row(puzzle_id) != some(access.for_editor_only(answer))
+    state.is_ambiguous(asked) == ((old state).is_ambiguous(asked) or (result and differs))
+  }
+
   key = key_of_open_claim(state, tester_id, puzzle_id)
   puzzle = state.puzzle(puzzle_id)
 

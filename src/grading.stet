@@ -29,6 +29,10 @@ pub fn amount_of(score: Score) -> Hundredths? {
 // is how many times as long as that each of the group's solvers takes, in their order.
 pub data Grades { difficulty: Map<Text, Score>, slowness: List<Score> }
 
+pub fn Grades.difficulty_of(self, puzzle_id: Str) -> Score {
+  @difficulty.get(puzzle_id) else panic("that puzzle is in another group")
+}
+
 // One solve, by the puzzle's position among its group's.
 data Reading { puzzle: Size, time: Score }
 

@@ -4,7 +4,7 @@ import server/http { Request }
 import server/verbs { Verbs }
 import ./access { Editor }
 import ./chains { Group }
-import ./grading { Hundredths }
+import ./grading { Grades, Hundredths }
 import ./results { Results, Tally }
 import ./state { database, State }
 
@@ -58,19 +58,12 @@ fn rank(state: State, so_far: Results, group: Group) -> RankedGroup {
   claim every puzzle in result.puzzles { group.puzzles.has(puzzle.id) }
 
   grades = grading.grade(group)
-  kept = grades.difficulty.entry_list().filter(entry => not state.puzzle(entry.key).is_withdrawn)
-
-  // Ids are in order of upload, which settles a tie.
-  in_order = kept.sorted_by(entry => {
-    (is_mostly_unsolved(so_far.tally(entry.key)), entry.value, entry.key[..])
-  })
-
-  puzzles = in_order.map(entry => {
-    tally = so_far.tally(entry.key)
+  puzzles = in_order(state, so_far, grades).map(id => {
+    tally = so_far.tally(id)
     Ranked {
-      id: entry.key,
-      title: state.puzzle(entry.key).title,
-      minutes: grading.amount_of(entry.value),
+      id,
+      title: state.puzzle(id).title,
+      minutes: grading.amount_of(grades.difficulty_of(id)),
       solves: tally.solves,
       failures: tally.failures,
       mostly_unsolved: is_mostly_unsolved(tally),
@@ -84,6 +77,15 @@ fn rank(state: State, so_far: Results, group: Group) -> RankedGroup {
   })
 
   RankedGroup { puzzles, testers: testers.sorted_by(pace => pace.name[..]) }
+}
+
+// Ids are in order of upload, which settles a tie.
+fn in_order(state: State, so_far: Results, grades: Grades) -> List<Text> {
+  claim every id in result { grades.difficulty.has(id) }
+
+  grades.difficulty.keys()
+    .filter(id => not state.puzzle(id).is_withdrawn)
+    .sorted_by(id => (is_mostly_unsolved(so_far.tally(id)), grades.difficulty_of(id), id[..]))
 }
 
 // Then the median tester never finished, so the puzzle isn't easy, however quick the others were.

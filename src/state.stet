@@ -88,22 +88,28 @@ pub State is saved_state.Stored {
       was is none or (now?.grid == was?.grid and now?.fingerprint == was?.fingerprint)
     })
 
-    tx.guard_rule("a puzzle's grid never changes", grids_are_fixed)
+    kept_grids_are_fixed = tx.keeps_rule("a puzzle's grid never changes", grids_are_fixed)
+    proved require kept_grids_are_fixed
 
     solutions_are_fixed = solutions.all_old_rows(before.solutions, _ => false)
-    tx.guard_rule("a solution never changes", solutions_are_fixed)
+    kept_solutions_are_fixed = tx.keeps_rule("a solution never changes", solutions_are_fixed)
+    proved require kept_solutions_are_fixed
 
     own_assignments = assignments.all_changes(before.assignments, ((tester_id, _), _, _) => {
       tester_id == tx.user_id and testers.has(tester_id)
     })
 
-    tx.guard_rule("only a tester claims, and only for themselves", own_assignments)
+    kept_own_assignments =
+      tx.keeps_rule("only a tester claims, and only for themselves", own_assignments)
+    proved require kept_own_assignments
 
     results_are_final = assignments.all_old_rows(before.assignments, was => was.outcome is :open)
-    tx.guard_rule("a result never changes", results_are_final)
+    kept_results_are_final = tx.keeps_rule("a result never changes", results_are_final)
+    proved require kept_results_are_final
 
     marks_are_final = ambiguities.all_old_rows(before.ambiguities, _ => false)
-    tx.guard_rule("an ambiguous puzzle stays ambiguous", marks_are_final)
+    kept_marks_are_final = tx.keeps_rule("an ambiguous puzzle stays ambiguous", marks_are_final)
+    proved require kept_marks_are_final
 
     marks_have_proof = ambiguities.all_changes(before.ambiguities, (fingerprint, _, now) => {
       now is some(mark)
@@ -113,7 +119,9 @@ pub State is saved_state.Stored {
         and solutions.get(mark.puzzle_id) != some(mark.answer)
     })
 
-    tx.guard_rule("only a valid answer that differs marks a puzzle", marks_have_proof)
+    kept_marks_have_proof =
+      tx.keeps_rule("only a valid answer that differs marks a puzzle", marks_have_proof)
+    proved require kept_marks_have_proof
 
     // Together with the table's key, this keeps a tester from getting a grid twice.
     grids_are_recorded = assignments.all_changes(
@@ -124,9 +132,10 @@ pub State is saved_state.Stored {
           and (was is none or was?.puzzle_id == kept.puzzle_id)
       },
     )
-    tx.guard_rule(
+    kept_grids_are_recorded = tx.keeps_rule(
       "an assignment is kept for good, under its grid's fingerprint",
       grids_are_recorded,
     )
+    proved require kept_grids_are_recorded
   }
 }
