@@ -39,7 +39,7 @@ test "no sequence of requests breaks a rule" (seed: request_search.Seed) with sc
 // This plays the scene in two worlds, in which the editor has different solutions. Then the tester
 // and a guest try every route, and the test fails if they're sent anything different.
 test "a tester who has a puzzle can't tell what its solution is" with scenarios {
-  has_answered = each(false, true)
+  gives_up = each(false, true)
   two_worlds.run(with_server, worlds => {
     editor = log_in_editor()
     ann = new_tester(editor, "ann")
@@ -50,6 +50,9 @@ test "a tester who has a puzzle can't tell what its solution is" with scenarios 
       () => editor.post("/puzzles", puzzle_json(rows(loose_clues), rows(other_solution))),
     )
     id = claim_next(ann)
-    if has_answered { _ = answer(ann, id, solution) }
+    _ = ann.get("/claims/current")
+    if not gives_up { _ = answer(ann, id, solution) }
+    _ = ann.post("/claims/{id}/give-up", "")
+    _ = answer(ann, id, solution)
   })
 }
