@@ -95,7 +95,8 @@ pub fn take_answer(
 
   claim if succeeds and state.puzzles.row(puzzle_id) is some(asked) {
     differs = state.solutions.row(puzzle_id) != some(access.for_editor_only(answer))
-    state.is_ambiguous(asked) == ((old state).is_ambiguous(asked) or (result and differs))
+    was_marked = (old state).ambiguities.row(asked.fingerprint) is not none
+    (state.ambiguities.row(asked.fingerprint) is not none) == (was_marked or (result and differs))
   }
 
   key = key_of_open_claim(state, tester_id, puzzle_id)
