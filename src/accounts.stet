@@ -2,6 +2,7 @@
 // accounts could get the same grid twice.
 import error
 import json { Json }
+import server/account
 import server/http { Anyone, Created, NoLimit, Reply, Request, Response, SignedIn }
 import server/members
 import server/verbs { Verbs }
@@ -18,6 +19,7 @@ pub fn add_routes(edit router: http.Router<Text>) {
     group.write("POST /login", log_in)
     group.write("POST /testers", add_tester)
     group.write("PUT /testers/:id/password", reset_password)
+    group.write("POST /password", change_password)
   })
 }
 
@@ -28,6 +30,20 @@ fn log_in(_: Anyone<NoLimit>, request: Request) -> Response {
 
 fn log_out(caller: SignedIn<Text>, request: Request) -> Response {
   members.log_out(request, caller, database)
+}
+
+data PasswordChange is Json { old_password: account.Password, new_password: account.Password }
+
+// This ends the caller's sessions, and the reply has a new token.
+fn change_password(caller: SignedIn<Text>, request: Request, sent: PasswordChange) -> Response {
+  members.new_password(
+    request,
+    caller,
+    sent.old_password,
+    sent.new_password,
+    database,
+    (_, member) => { member.to_response() },
+  )
 }
 
 data NewTester is Json { name: Text, password: Text }

@@ -52,3 +52,17 @@ test "a dismissed tester is shut out, and their times are kept" with scenarios {
     expect editor.get("/running-order").text_at("groups.0.puzzles.0.id") == puzzle
   })
 }
+
+test "changing a password takes the old one, and ends the old sessions" with scenarios {
+  with_server(() => {
+    editor = log_in_editor()
+    guess = `{"old_password":"a wrong guess","new_password":"a newer one"}`
+    expect editor.post("/password", guess).status() == 403
+
+    reply =
+      editor.post("/password", `{"old_password":"edith password","new_password":"a newer one"}`)
+    expect editor.get("/puzzles").status() == 401
+    expect editor.with_login(reply).get("/puzzles").status() == 200
+    expect anonymous().post("/login", credentials("edith")).status() == 401
+  })
+}
