@@ -17,3 +17,25 @@
 5. Puzzles are ranked together only when a chain of shared testers connects them.
 6. A puzzle doesn't look easy just because a fast tester got it, or hard because a slow one did.
 7. A result that the desk has accepted is never lost, changed or counted twice.
+
+## Other rules
+- There is one desk, and only the editor creates accounts, since someone with two could get a grid
+  twice. She can't claim puzzles. If she loses her password, start the server with a new
+  `EDITOR_NAME` and `EDITOR_PASSWORD`. The old account keeps its rights.
+- An upload is refused unless its solution solves it and it has a blank cell. The desk doesn't search
+  for other solutions itself.
+- A rotated or mirrored copy may be uploaded, and is graded separately. Copies match in both clues
+  and regions. If one is found ambiguous, they all are, including any uploaded later.
+- A tester holds one puzzle at a time, with no deadline, and isn't shown its title. Several testers
+  may hold the same puzzle.
+- A tester gets one answer for each puzzle, right or wrong. Only an answer of the wrong shape, or
+  with bad minutes, may be sent again. They aren't told whether a valid answer was the editor's.
+- Only a valid answer gives a time or links testers. Wrong answers and give-ups count as `failures`.
+- A puzzle with more failures than solves is `mostly_unsolved`, and goes at the hard end of its
+  group whatever its minutes. One with no solves is `unranked`.
+- An ambiguous puzzle is no longer handed out, is `unranked`, and its times aren't used.
+- A withdrawn puzzle is no longer handed out and isn't in the running order. Its times still measure
+  and link its testers, and so do a dismissed tester's. Neither step can be undone.
+- A tester who holds a puzzle when it's withdrawn or found ambiguous may still return it.
+- Groups are listed largest first, and puzzles with exactly the same grade in order of upload.
+- A `minutes` or `slowness` too large to write is null, and the order is still right.

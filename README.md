@@ -1,4 +1,102 @@
 # Puzzle Test Solving Desk
 
-An HTTP service that sends number grid puzzles to test solvers, checks their answers and grades
-difficulty after allowing for each solver's speed. SPEC.md has the brief.
+An HTTP service that sends number grid puzzles to test solvers, checks their answers, and proposes a
+running order from gentle to hard, after allowing for each solver's speed.
+
+## Running it
+
+    stet build
+    EDITOR_NAME=edith EDITOR_PASSWORD='a long password' tmp/main
+
+The first start creates the editor's account from those two settings. The server listens on `HOST`
+and `PORT` (127.0.0.1:8080), and keeps its data in the folder `DATA` (data).
+
+In another shell, the editor adds a tester and a puzzle, and the tester solves it:
+
+```sh
+log_in() { curl -s 127.0.0.1:8080/login --json "$1" | sed 's/.*"token":"\([^"]*\)".*/\1/'; }
+call() { token=$1 route=$2; shift 2; curl -s -H "Authorization: Bearer $token" "127.0.0.1:8080$route" "$@"; echo; }
+
+editor=$(log_in '{"name": "edith", "password": "a long password"}')
+call $editor /testers --json '{"name": "ann", "password": "another long one"}'
+call $editor /puzzles --json '{
+  "title": "Warm-up",
+  "clues":    [[1,0,0,4], [0,4,1,0], [2,0,0,3], [0,3,2,0]],
+  "solution": [[1,2,3,4], [3,4,1,2], [2,1,4,3], [4,3,2,1]],
+  "regions": [[[0,0],[0,1],[1,0],[1,1]], [[0,2],[0,3],[1,2],[1,3]],
+              [[2,0],[2,1],[3,0],[3,1]], [[2,2],[2,3],[3,2],[3,3]]]}'
+
+ann=$(log_in '{"name": "ann", "password": "another long one"}')
+id=$(call $ann /claims -X POST | sed 's/.*"id":"\([^"]*\)".*/\1/')
+call $ann /claims/$id/answer --json '{"answer": [[1,2,3,4], [3,4,1,2], [2,1,4,3], [4,3,2,1]], "minutes": 3.5}'
+
+call $editor /running-order
+```
+
+A grid is a square of up to 25 rows, with 0 for a blank. Each of its regions, of which there may be
+up to 100, lists its cells as `[row, column]`, counted from 0. Regions may overlap, as diagonals do.
+
+| Who | Route | What it does |
+|-|-|-|
+| Anyone | `POST /login` | Takes `name` and `password`, and returns a bearer `token`, which `POST /logout` ends |
+| Both | `POST /password` | Takes `old_password` and `new_password`, and returns a new `token` |
+| Editor | `POST /testers`, `GET /testers` | Adds a tester with a `name` and `password`, or lists them |
+| Editor | `PUT /testers/:id/password` | Gives a tester a new `password` |
+| Editor | `DELETE /testers/:id` | Dismisses a tester |
+| Editor | `POST /puzzles` | Uploads a `title`, `clues`, `regions` and `solution` |
+| Editor | `GET /puzzles` | Lists puzzles, `limit` at a time. Pass a page's `next` as `from` for the following one |
+| Editor | `GET /puzzles/:id` | Shows a puzzle, its solution, each attempt, and any other solution that was found |
+| Editor | `DELETE /puzzles/:id` | Withdraws a puzzle |
+| Editor | `GET /running-order` | Grades the puzzles and puts them in order |
+| Tester | `POST /claims` | Gets a puzzle, or 409 `already_claimed` or `none_left` |
+| Tester | `GET /claims/current` | Shows that puzzle again |
+| Tester | `POST /claims/:id/answer` | Takes an `answer` and `minutes` (0.01 to 100,000, to two places), and says whether it's `valid` |
+| Tester | `POST /claims/:id/give-up` | Returns the puzzle unsolved |
+
+Send an `idempotency-key` header to make a claim, an answer or an upload safe to repeat.
+
+## How it chooses and grades
+
+A tester gets, in order of preference:
+1. a puzzle solved by testers with whom they can't yet be compared
+2. a puzzle that someone else has solved, until they share three
+3. the puzzle that has been handed out least.
+
+A time is taken to be the puzzle's difficulty multiplied by the tester's slowness, and the two are
+separated by medians (median polish on the logarithms). The running order has one of its `groups`
+for each set of puzzles that a chain of testers connects. In a group, a puzzle's `minutes` is what
+the median tester would take, and a tester's `slowness` is how many times as long they take. Minutes
+in different groups can't be compared. Look at `solves` too: it takes three to outvote one odd time.
+
+## What's proved, and what's tested
+
+Proved:
+- The check of an answer passes exactly when the answer keeps the clues and every row, column and
+  region holds every number once. That is the verdict that's recorded.
+- An answer marks a puzzle as ambiguous exactly when it's valid and differs from the editor's. No
+  route removes a mark, or changes a grid, a solution or a returned result. That an upload saves the
+  solution that was sent is only tested.
+- A tester is never given a grid with the fingerprint of one that they've had, and no route erases
+  that record. That rotated and mirrored grids share a fingerprint is only tested, against a model.
+- The puzzles in one order were all solved by testers whom a chain of shared puzzles connects.
+  Collecting the solves from the store is only tested, and so is that connected groups aren't split.
+- If any puzzle on offer would join a tester to another group, such a puzzle is chosen. Working out
+  which puzzles would do that is only tested.
+- A median has at most half of its values on either side.
+
+The compiler checks that a stored solution, the editor's or a tester's, can only be read with the
+editor's credentials. It can be compared with an answer without them. A test checks that a tester
+gets the same replies whichever solution the editor gave.
+
+Checked on every write: only the editor changes puzzles and testers, and a tester has at most one
+puzzle open.
+
+Only tested:
+- The grades and their order. With steady testers the true difficulties are found, slowing one
+  tester down moves no puzzle against another, and a noisy book comes out close to its true order.
+- Who may call each route, requests that race, and that accepted answers survive crashes, power
+  failures and a full disk.
+
+Each claim looks at every attempt so far. With 1,000 puzzles, 48 testers and 12,000 attempts, the
+slowest request took 0.2 s while 12 testers called at once. The desk isn't built for hundreds of
+thousands of attempts.
