@@ -1,6 +1,6 @@
 #!/usr/bin/env python3
-"""Sends the largest puzzle that's allowed through the built server. Then has testers of very different
-speeds work through a book at once, and checks that the running order is close to the truth.
+"""Sends the largest puzzle that's allowed through the built server. Then has testers of very
+different speeds work through a book at once, and checks that the order is close to the truth.
 
 To time a larger desk, set PUZZLES, TESTERS and TURNS (the number of puzzles for each tester).
 """
@@ -41,7 +41,8 @@ def add_tester(editor, name):
 def make_puzzle(rng, box):
     side = box * box
     numbers = rng.sample(range(1, side + 1), side)
-    solution = [[numbers[(r * box + r // box + c) % side] for c in range(side)] for r in range(side)]
+    shifts = [row * box + row // box for row in range(side)]
+    solution = [[numbers[(shift + column) % side] for column in range(side)] for shift in shifts]
     clues = [[n if rng.random() < 0.5 else 0 for n in row] for row in solution]
     regions = [
         [(b // box * box + i // box, b % box * box + i % box) for i in range(side)]
@@ -71,7 +72,8 @@ def grade_a_book(editor, rng):
             assert id not in had
             had.add(id)
             noise = math.exp(luck.gauss(0, 0.1)) * (3 if luck.random() < 0.05 else 1)
-            sent = {"answer": solutions[id], "minutes": round(true_minutes[id] * slowness * noise, 2)}
+            minutes = round(true_minutes[id] * slowness * noise, 2)
+            sent = {"answer": solutions[id], "minutes": minutes}
             assert call(token, "POST", f"/claims/{id}/answer", sent) == {"valid": True}
 
     tokens = [add_tester(editor, f"tester{number}") for number in range(TESTERS)]
@@ -105,11 +107,9 @@ def solve_the_largest(editor, rng):
 
 
 def main():
-    editor_account = {"EDITOR_NAME": "edith", "EDITOR_PASSWORD": "edith password"}
+    env = os.environ | {"EDITOR_NAME": "edith", "EDITOR_PASSWORD": "edith password"}
     with open("server.log", "w") as log:
-        server = subprocess.Popen(
-            [os.environ["PROGRAM"]], env=os.environ | editor_account, stdout=subprocess.PIPE, stderr=log
-        )
+        server = subprocess.Popen([env["PROGRAM"]], env=env, stdout=subprocess.PIPE, stderr=log)
     try:
         assert server.stdout.readline(), "the server didn't start"
         editor, rng = log_in("edith"), random.Random(1)
