@@ -1,21 +1,23 @@
 // Tests of the whole server, which find each route by themselves.
+import json
 import server/access_test { Customer }
 import server/request_search
 import server/scenarios { anonymous }
 import server/two_worlds
 import ./samples { loose_clues, other_solution, rows, solution }
 import ./scenes {
-  add_puzzle, answer, claim_next, log_in, log_in_editor, new_tester, puzzle_json, with_server,
+  add_puzzle, answer, claim_next, credentials, log_in, log_in_editor, new_tester, puzzle_json,
+  with_server,
 }
 
 // Each tester is a customer, who is kept apart from the others, and the editor is the staff.
-fn set_up_tester(name: Str) -> Customer {
+fn put_to_work(name: Str) -> Customer {
   editor = log_in_editor()
   for clues in ["1... .... .... ....", "12.. .... .... ....", loose_clues] {
     _ = add_puzzle(editor, clues)
   }
 
-  (tester, spare) = (new_tester(editor, name), log_in(name))
+  tester = log_in(name)
   _ = answer(tester, claim_next(tester))
   _ = tester.post("/claims/{claim_next(tester)}/give-up", "")
   _ = claim_next(tester)
@@ -23,13 +25,39 @@ fn set_up_tester(name: Str) -> Customer {
     people: [tester],
     staff: [editor],
     staff_only: ["/testers/*", "/puzzles/*", "/running-order"],
-    leavers: [(spare, spare.new_request("POST", "/logout", ""))],
+  }
+}
+
+fn set_up_tester(name: Str) -> Customer {
+  _ = new_tester(log_in_editor(), name)
+  put_to_work(name)
+}
+
+// `leavers` only tries ids in reads, and no read of a tester's takes one. So a tester's ended
+// sessions are listed as `refused`, which tries every route, and the leaver is the editor's.
+fn set_up_with_ended_sessions(name: Str) -> Customer {
+  editor = log_in_editor()
+  dismissed_id = editor.post("/testers", credentials("{name}2")).text_at("id")
+  dismissed = log_in("{name}2")
+  expect editor.delete("/testers/{dismissed_id}").status() == 204
+
+  outdated = new_tester(editor, name)
+  password = "{name} password"
+  change = json.object().put("old_password", password).put("new_password", password).finish()
+  expect outdated.post("/password", change).status() == 200
+
+  logged_out = log_in(name)
+  expect logged_out.post("/logout", "").status() == 204
+  Customer {
+    ..put_to_work(name),
+    refused: [dismissed, outdated, logged_out].map(ended => (ended, "/* except /login /healthz")),
+    leavers: [(editor, editor.new_request("POST", "/logout", ""))],
   }
 }
 
 test "each route keeps testers apart, and out of the editor's routes" with scenarios {
   set_time_limit(5m)
-  access_test.run(with_server, set_up_tester)
+  access_test.run(with_server, set_up_with_ended_sessions)
 }
 
 test "no sequence of requests breaks a rule" (seed: request_search.Seed) with scenarios {
