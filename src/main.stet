@@ -19,6 +19,7 @@ import ./state { database, editor_role }
 
 // A stored solution can only be read with the editor's credentials in hand.
 claim never uses private_rows.read_as except [access.show_to_editor]
+claim never uses private_rows.Private.read_for_index
 
 fn add_routes(edit router: http.Router<Text>) {
   accounts.add_routes(edit router)

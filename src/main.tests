@@ -84,3 +84,35 @@ test "a tester who has a puzzle can't tell what its solution is" with scenarios 
     _ = answer(ann, id, solution)
   })
 }
+
+// In each world Ann finds a different solution, neither of them the editor's. Bo holds the same
+// puzzle and may guess either, and Cy hasn't had it.
+test "a tester can't tell which solution another tester found" with scenarios {
+  (first, second) = ("1243 3412 2134 4321", "1234 3412 4321 2143")
+  guess: Str? = each(none, some(first), some(solution))
+  two_worlds.run(with_server, worlds => {
+    editor = log_in_editor()
+    id = add_puzzle(editor, "1... .... .... ....")
+    [ann, bo, cy] = ["ann", "bo", "cy"].map(name => new_tester(editor, name)) else panic("three")
+    expect claim_next(ann) == id and claim_next(bo) == id
+    _ = add_puzzle(editor, "12.. .... .... ....")
+
+    verdict = worlds.secretly_either(
+      owner: editor,
+      outsiders: [bo, cy, anonymous()],
+      () => answer(ann, id, first),
+      () => answer(ann, id, second),
+    )
+    expect verdict.body == `{"valid":true}`
+
+    _ = bo.get("/claims/current")
+    if guess is some(filled) {
+      _ = answer(bo, id, filled)
+      _ = bo.post("/claims", "")
+    }
+
+    for tester in [bo, cy] { _ = tester.post("/claims/{id}/give-up", "") }
+    _ = answer(cy, id, first)
+    _ = answer(cy, claim_next(cy), first)
+  })
+}
