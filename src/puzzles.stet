@@ -27,9 +27,8 @@ fn upload(editor: Editor, request: Request, new: Upload) -> Response {
     fail error.with_field(refusal, "solution")
   }
 
-  puzzle = Puzzle(new.title, new_grid)
   database.write(request, editor, (state, tx) => {
-    id = tx.new_id()
+    (id, puzzle) = (tx.new_id(), Puzzle(new.title, new_grid))
     state.puzzles.insert(id, puzzle)
     state.solutions.insert(id, access.for_editor_only(new.solution))
     Created(summary(state, id, puzzle)).respond()

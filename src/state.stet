@@ -91,6 +91,23 @@ pub State is saved_state.Stored {
     kept_grids_are_fixed = tx.keeps_rule("a puzzle's grid never changes", grids_are_fixed)
     proved require kept_grids_are_fixed
 
+    own_fingerprints = puzzles.all_changes(before.puzzles, (_, was, now) => {
+      was is not none
+        or (now is some(added) and added.fingerprint == symmetry.fingerprint_of(added.grid))
+    })
+
+    kept_own_fingerprints =
+      tx.keeps_rule("a puzzle is saved with its own grid's fingerprint", own_fingerprints)
+    proved require kept_own_fingerprints
+
+    withdrawals_are_final = puzzles.all_changes(before.puzzles, (_, was, now) => {
+      was?.is_withdrawn != true or now?.is_withdrawn == true
+    })
+
+    kept_withdrawals_are_final =
+      tx.keeps_rule("a withdrawn puzzle stays withdrawn", withdrawals_are_final)
+    proved require kept_withdrawals_are_final
+
     solutions_are_fixed = solutions.all_old_rows(before.solutions, _ => false)
     kept_solutions_are_fixed = tx.keeps_rule("a solution never changes", solutions_are_fixed)
     proved require kept_solutions_are_fixed
@@ -103,6 +120,21 @@ pub State is saved_state.Stored {
       tx.keeps_rule("only a tester claims, and only for themselves", own_assignments)
     proved require kept_own_assignments
 
+    claims_start_open = assignments.all_changes(
+      before.assignments,
+      ((_, fingerprint), was, now) => {
+        was is not none
+          or (now is some(added)
+            and added.outcome is :open
+            and puzzles.get(added.puzzle_id)?.is_withdrawn == false
+            and not ambiguities.has(fingerprint))
+      },
+    )
+
+    kept_claims_start_open =
+      tx.keeps_rule("a claim starts open, on a puzzle that's still in testing", claims_start_open)
+    proved require kept_claims_start_open
+
     results_are_final = assignments.all_old_rows(before.assignments, was => was.outcome is :open)
     kept_results_are_final = tx.keeps_rule("a result never changes", results_are_final)
     proved require kept_results_are_final
@@ -113,6 +145,7 @@ pub State is saved_state.Stored {
 
     marks_have_proof = ambiguities.all_changes(before.ambiguities, (fingerprint, _, now) => {
       now is some(mark)
+        and mark.tester_id == tx.user_id
         and assignments.get((tx.user_id, fingerprint)) is some(attempt)
         and attempt.puzzle_id == mark.puzzle_id
         and attempt.outcome is :solved(_)

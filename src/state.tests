@@ -9,6 +9,8 @@ fn sample_state() -> State {
   add_puzzle(edit state, "p1", loose_clues)
   add_puzzle(edit state, "twin", loose_clues)
   add_puzzle(edit state, "p2", "1... .... .... ....")
+  add_puzzle(edit state, "withdrawn", "12.. .... .... ....")
+  set_withdrawn(edit state, "withdrawn", true)
   assign(edit state, "ann", "p1")
   assign(edit state, "ann", "p2", :solved(10))
   mark(edit state, "p2", other_solution)
@@ -20,6 +22,10 @@ fn add_puzzle(edit state: State, id: Str, clues: Str) {
   state.solutions.put(id, access.for_editor_only(rows(solution)))
 }
 
+fn set_withdrawn(edit state: State, id: Str, is_withdrawn: Bool) {
+  expect state.puzzles.update(id, puzzle => { puzzle.is_withdrawn = is_withdrawn })
+}
+
 fn key_for(state: State, tester_id: Str, puzzle_id: Str) -> AssignmentKey {
   (tester_id, state.puzzle(puzzle_id).fingerprint)
 }
@@ -28,8 +34,8 @@ fn assign(edit state: State, tester_id: Str, puzzle_id: Str, outcome: Outcome = 
   state.assignments.put(key_for(state, tester_id, puzzle_id), Assignment { puzzle_id, outcome })
 }
 
-fn mark(edit state: State, puzzle_id: Str, answer: Str) {
-  found = Ambiguity { puzzle_id, tester_id: "ann", answer: access.for_editor_only(rows(answer)) }
+fn mark(edit state: State, puzzle_id: Str, answer: Str, tester_id: Str = "ann") {
+  found = Ambiguity { puzzle_id, tester_id, answer: access.for_editor_only(rows(answer)) }
   state.ambiguities.put(state.puzzle(puzzle_id).fingerprint, found)
 }
 
@@ -72,6 +78,23 @@ test "a puzzle's grid and its solution never change" {
   })
 }
 
+test "a puzzle is saved with its own grid's fingerprint" {
+  expect not is_allowed("edith", state => {
+    add_puzzle(edit state, "new", other_clues)
+    state.puzzles.put("new", Puzzle { ..state.puzzle("new"), grid: boxed(loose_clues) })
+  })
+}
+
+test "a withdrawn puzzle stays withdrawn" {
+  expect is_allowed("edith", state => set_withdrawn(edit state, "p1", true))
+  expect not is_allowed("edith", state => set_withdrawn(edit state, "withdrawn", false))
+}
+
+test "a claim starts open, on a puzzle that's still in testing" {
+  expect not is_allowed("cy", state => assign(edit state, "cy", "p1", :solved(9)))
+  expect not is_allowed("cy", state => assign(edit state, "cy", each("p2", "withdrawn")))
+}
+
 test "only a tester claims, and only for themselves" {
   expect is_allowed("cy", state => assign(edit state, "cy", "p1"))
   expect not is_allowed("ann", state => assign(edit state, "cy", "p1"))
@@ -82,7 +105,7 @@ test "an assignment is kept for good, under its grid's fingerprint" {
   expect not is_allowed("ann", state => state.assignments.remove(key_for(state, "ann", "p1")))
   expect not is_allowed("ann", state => assign(edit state, "ann", "twin"))
   expect not is_allowed("cy", state => {
-    state.assignments.put(key_for(state, "cy", "p2"), Assignment {
+    state.assignments.put(key_for(state, "cy", "withdrawn"), Assignment {
       puzzle_id: "p1",
       outcome: :open,
     })
@@ -105,6 +128,10 @@ test "only a valid answer that differs marks a puzzle" {
   expect may_mark(:solved(9), other_solution)
   expect not may_mark(:solved(9), solution)
   expect not may_mark(:wrong(9), other_solution)
+  expect not is_allowed("ann", state => {
+    assign(edit state, "ann", "p1", :solved(9))
+    mark(edit state, "p1", other_solution, "cy")
+  })
 }
 
 test "an ambiguous puzzle stays ambiguous" {
