@@ -1,4 +1,6 @@
 // Recognizing a grid after it has been rotated or mirrored.
+part proofs/symmetry
+
 import bytes { Bytes }
 import sha256
 import ./grid { blank, Cell, Grid, Region, Rows }
@@ -15,6 +17,67 @@ pub fn fingerprint_of(grid: Grid) -> Fingerprint {
   views = Orientation.all.map(orientation => bytes.encode(view(grid, orientation)))
   sha256.sha256(views.min() else panic("there are eight views"))
 }
+
+// ## What it means to be the same grid, as the spec gives it
+
+pub proof fn images_share_a_fingerprint(a: Grid, b: Grid) {
+  claim if is_same_grid(a, b) { fingerprint_of(a) == fingerprint_of(b) }
+
+  prove every turns in 0..4 {
+    every mirrors: Bool {
+      if is_image(a, b, mirrors, turns) { fingerprint_of(a) == fingerprint_of(b) }
+    }
+  } by {
+    image_has_same_fingerprint(a, b, mirrors, turns)
+  }
+}
+
+// `b` is `a` after it has been mirrored or not, and then given up to three quarter turns.
+pub spec fn is_same_grid(a: Grid, b: Grid) -> Bool {
+  any turns in 0..4 { is_image(a, b, false, turns) or is_image(a, b, true, turns) }
+}
+
+// The regions and their cells may be listed in any order.
+spec fn is_image(a: Grid, b: Grid, mirrors: Bool, turns: Int) -> Bool {
+  side = a.clues.size
+  b.clues.size == side
+    and (every row in 0..side {
+      every column in 0..side {
+        clue_at(b.clues, turned((row, column), side, mirrors, turns)) == a.clues[row][column]
+      }
+    })
+    and (every from in a.regions {
+      any to in b.regions { is_turned_region(from, to, side, mirrors, turns) }
+    })
+    and (every to in b.regions {
+      any from in a.regions { is_turned_region(from, to, side, mirrors, turns) }
+    })
+}
+
+spec fn is_turned_region(from: Region, to: Region, side: Int, mirrors: Bool, turns: Int) -> Bool {
+  (every cell in from {
+    any image in to { image == turned(cell, side, mirrors, turns) }
+  })
+    and (every image in to {
+      any cell in from { image == turned(cell, side, mirrors, turns) }
+    })
+}
+
+spec fn turned(cell: Cell, side: Int, mirrors: Bool, turns: Int) -> Cell {
+  start = if mirrors { (cell.0, side - 1 - cell.1) } else { cell }
+  match turns {
+    0 => start
+    1 => clockwise(start, side)
+    2 => clockwise(clockwise(start, side), side)
+    else => clockwise(clockwise(clockwise(start, side), side), side)
+  }
+}
+
+spec fn clockwise(cell: Cell, side: Int) -> Cell { (cell.1, side - 1 - cell.0) }
+
+spec fn clue_at(clues: Rows, cell: Cell) -> Int? { clues.get(cell.0)?.get(cell.1) }
+
+// ## The eight views of a grid
 
 table Orientation | transposes: Bool | flips_rows: Bool | flips_columns: Bool {
   upright         | false            | false            | false
@@ -39,18 +102,64 @@ fn Orientation.move(self, cell: Cell, side: Int) -> Cell {
 data View is Bytes { clues: Rows, regions: List<Region> }
 
 fn view(grid: Grid, orientation: Orientation) -> View {
+  claim is_view(result, grid, orientation)
+
+  View { clues: moved_clues(grid, orientation), regions: moved_regions(grid, orientation) }
+}
+
+fn moved_clues(grid: Grid, orientation: Orientation) -> Rows {
+  claim has_moved_clues(result, grid, orientation)
+
   side = grid.side()
   var clues = List.filled(side, List.filled(side, blank))
   for row in 0..side {
+    invariant is_page(clues, side)
+    invariant every r in 0..row {
+      every c in 0..side {
+        clue_at(clues, lands(orientation, (r, c), side)) == grid.clues[r][c]
+      }
+    }
+
     for column in 0..side {
+      invariant is_page(clues, side)
+      invariant every r in 0..=row {
+        every c in 0..side {
+          if r < row or c < column {
+            clue_at(clues, lands(orientation, (r, c), side)) == grid.clues[r][c]
+          }
+        }
+      }
+
       (new_row, new_column) = orientation.move((row, column), side)
       clues[new_row][new_column] = grid.clues[row][column]
     }
   }
 
-  var regions =
-    grid.regions.map(region => region.map(cell => orientation.move(cell, side)).sorted())
+  clues
+}
+
+fn moved_regions(grid: Grid, orientation: Orientation) -> List<Region> {
+  claim has_moved_regions(result, grid, orientation)
+
+  sorted_once_each(grid.regions.map(region => moved_region(region, orientation, grid.side())))
+}
+
+fn sorted_once_each(take regions: List<Region>) -> List<Region> {
+  claim result.strictly_sorted((a, b) => a < b)
+  claim every region in old regions { result.has(region) }
+  claim every region in result { (old regions).has(region) }
+
   regions.sort()
+  proof dedup_leaves_no_ties(regions)
   regions.dedup()
-  View { clues, regions }
+  regions
+}
+
+fn moved_region(region: Region, orientation: Orientation, side: Int) -> Region {
+  claim is_moved_region(result, region, orientation, side)
+
+  var cells = region.map(cell => orientation.move(cell, side))
+  cells.sort()
+  cells.dedup()  // No cell is repeated, but a Grid doesn't claim that.
+  cells
 }

@@ -55,7 +55,10 @@ type Side = Int where 1 <= it <= 9
 test "rotating or mirroring a grid keeps its fingerprint" (seed: u64, side: Side) {
   var rng = random.new(seed)
   original = random_grid(edit rng, side, rng.below(4))
-  for image in images(original) { expect fingerprint_of(image) == fingerprint_of(original) }
+  for image in images(original) {
+    expect fingerprint_of(image) == fingerprint_of(original)
+    claim is_same_grid(original, image)
+  }
 }
 
 // Grids of side 2 are so few that many of these pairs match.
@@ -65,6 +68,9 @@ test "fingerprints match exactly when the grids look the same" (seed: u64) {
   for a in grids {
     for b in grids {
       expect (fingerprint_of(a) == fingerprint_of(b)) == looks_the_same(a, b)
+
+      // The proof rests on `is_same_grid`, so check that it means what it should.
+      claim is_same_grid(a, b) == looks_the_same(a, b)
     }
   }
 }
