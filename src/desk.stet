@@ -3,9 +3,10 @@ import error
 import ./access
 import ./chains
 import ./choosing { Offer }
-import ./grid { Rows }
+import ./grid { Grid, Rows }
 import ./results
 import ./state { Ambiguity, Assignment, AssignmentKey, Minutes, Outcome, Puzzle, State }
+import ./symmetry
 
 // The id of the puzzle that this tester is working on.
 pub fn open_claim(state: State, tester_id: Str) -> Text? {
@@ -21,13 +22,31 @@ pub fn hand_out(edit state: State, tester_id: Str) -> Text {
       and state.assignments.row((tester_id, given.fingerprint)) is not none
   }
 
+  // Whatever the fingerprints say, no grid that they had before looks like this one.
+  claim if succeeds and (old state).is_consistent() and state.puzzles.row(result) is some(given) {
+    every key: AssignmentKey {
+      if key.0 == tester_id and (old state).grid_given(key) is some(had) {
+        not symmetry.is_same_grid(had, given.grid)
+      }
+    }
+  }
+
   if open_claim(state, tester_id) is not none {
     fail error.conflict("finish your current puzzle first", code: "already_claimed")
   }
 
   puzzle_id = best_for(state, tester_id, available_to(state, tester_id))
     else fail error.conflict("there's no new puzzle for you", code: "none_left")
-  key: AssignmentKey = (tester_id, state.puzzle(puzzle_id).fingerprint)
+  puzzle = state.puzzle(puzzle_id)
+  key: AssignmentKey = (tester_id, puzzle.fingerprint)
+  prove every earlier: AssignmentKey {
+    if state.is_consistent() and earlier.0 == tester_id and state.grid_given(earlier) is some(had) {
+      not symmetry.is_same_grid(had, puzzle.grid)
+    }
+  } by {
+    state.tells_grids_apart(earlier, puzzle_id)
+  }
+
   state.assignments.insert(key, Assignment { puzzle_id, outcome: :open })
   puzzle_id
 }

@@ -68,6 +68,60 @@ pub fn State.solution_of(self, puzzle_id: Str) -> Private<Rows> {
 
 pub fn State.is_ambiguous(self, puzzle: Puzzle) -> Bool { @ambiguities.has(puzzle.fingerprint) }
 
+// ## What holds of all the stored data
+
+// A new desk is consistent, and `State.rules` ends by proving that every change keeps it so.
+pub spec fn State.is_consistent(self) -> Bool { @has_own_fingerprints() and @has_own_keys() }
+
+spec fn State.has_own_fingerprints(self) -> Bool {
+  every id: Text {
+    if @puzzles.row(id) is some(puzzle) {
+      symmetry.fingerprint_of(puzzle.grid) returns _
+        and symmetry.fingerprint_of(puzzle.grid) == puzzle.fingerprint
+    }
+  }
+}
+
+// Each assignment is kept under a tester's id and its own puzzle's fingerprint.
+pub spec fn State.has_own_keys(self) -> Bool {
+  every key: AssignmentKey {
+    if @assignments.row(key) is some(assignment) {
+      @testers.row(key.0) is not none and @puzzles.row(assignment.puzzle_id)?.fingerprint == key.1
+    }
+  }
+}
+
+pub proof fn a_new_desk_is_consistent() { claim State {}.is_consistent() }
+
+// The grid of the puzzle that's recorded under this key.
+pub spec fn State.grid_given(self, key: AssignmentKey) -> Grid? {
+  assignment = try @assignments.row(key)
+  @puzzles.row(assignment.puzzle_id)?.grid
+}
+
+// No two of a tester's assignments have the same grid, even rotated or mirrored.
+pub proof fn no_grid_is_given_twice(state: State, one: AssignmentKey, other: AssignmentKey) {
+  require state.is_consistent(), one.0 == other.0, one != other
+  claim if state.grid_given(one) is some(a) and state.grid_given(other) is some(b) {
+    not symmetry.is_same_grid(a, b)
+  }
+
+  if state.assignments.row(other) is some(later) { state.tells_grids_apart(one, later.puzzle_id) }
+}
+
+pub proof fn State.tells_grids_apart(self, key: AssignmentKey, puzzle_id: Text) {
+  require @is_consistent()
+  claim if @grid_given(key) is some(had)
+      and @puzzles.row(puzzle_id) is some(puzzle)
+      and symmetry.is_same_grid(had, puzzle.grid) {
+    puzzle.fingerprint == key.1
+  }
+
+  if @grid_given(key) is some(had) and @puzzles.row(puzzle_id) is some(puzzle) {
+    symmetry.images_share_a_fingerprint(had, puzzle.grid)
+  }
+}
+
 pub State is saved_state.Stored {
   keeps_members = true
 
@@ -170,5 +224,10 @@ pub State is saved_state.Stored {
       grids_are_recorded,
     )
     proved require kept_grids_are_recorded
+
+    // Only the tests of these rules skip the proof: package.stet lets no route do so.
+    if not tx.skips_proof {
+      proved require if before.is_consistent() { after.is_consistent() }
+    }
   }
 }

@@ -13,6 +13,8 @@ import ./grid { blank, Cell, Grid, Region, Rows }
 pub type Fingerprint = [u8; 32]
 
 pub fn fingerprint_of(grid: Grid) -> Fingerprint {
+  claim never panics
+
   // A grid and its images all have the same eight views, and so the same least one.
   views = Orientation.all.map(orientation => bytes.encode(view(grid, orientation)))
   sha256.sha256(views.min() else panic("there are eight views"))
@@ -34,6 +36,7 @@ pub proof fn images_share_a_fingerprint(a: Grid, b: Grid) {
 
 // `b` is `a` after it has been mirrored or not, and then given up to three quarter turns.
 pub spec fn is_same_grid(a: Grid, b: Grid) -> Bool {
+  opaque
   any turns in 0..4 { is_image(a, b, false, turns) or is_image(a, b, true, turns) }
 }
 
