@@ -37,7 +37,7 @@ pub fn Grades.difficulty_of(self, puzzle_id: Str) -> Score {
 data Reading { puzzle: Size, time: Score }
 
 pub fn grade(group: Group) -> Grades {
-  claim every id, _ in result.difficulty { group.puzzles.has(id) }
+  claim every id: Text { result.difficulty.has(id) == group.puzzles.has(id) }
 
   ids = group.puzzles.keys()
   var positions = Map<Text, Size>()
@@ -53,6 +53,8 @@ pub fn grade(group: Group) -> Grades {
 
   var difficulty = Map<Text, Score>()
   for at, times in adjusted_times(readings, slowness, ids.size) {
+    invariant every id: Text { difficulty.has(id) == ids[..at].has(id) }
+
     difficulty[ids[at]] = median(times)
   }
 
@@ -100,6 +102,8 @@ fn adjusted_times(
   slowness: [Score],
   puzzle_count: Size,
 ) -> List<List<Score>> {
+  claim result.size == puzzle_count
+
   var times = List.filled(puzzle_count, List<Score>())
   for solver, own in readings {
     for reading in own { times[reading.puzzle].push(reading.time - slowness[solver]) }

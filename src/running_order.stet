@@ -4,8 +4,8 @@ import server/http { Request }
 import server/verbs { Verbs }
 import ./access { Editor }
 import ./chains { Group }
-import ./grading { Grades, Hundredths }
-import ./results { Results, Tally }
+import ./grading { Hundredths, Score }
+import ./results { failure_count, Results, solve_count }
 import ./state { database, State }
 
 pub fn add_routes(edit router: http.Router<Text>) {
@@ -23,13 +23,17 @@ data RankedGroup { puzzles: List<Ranked>, testers: List<Pace> }
 data Ranked {
   id: Text,
   title: Text,
+  difficulty: Score = 0,  // `minutes` before it's rounded, which isn't sent
   minutes: Hundredths?,
   solves: Int,
   failures: Int,
   mostly_unsolved: Bool,
 }
 
-Ranked is Json { writes_null = true }
+Ranked is Json {
+  writes_null = true
+  skip difficulty
+}
 
 data Pace { name: Text, slowness: Hundredths?, solves: Int }
 Pace is Json { writes_null = true }
@@ -38,37 +42,115 @@ data Unranked { id: Text, title: Text, reason: Reason }
 type Reason = ambiguous | not_yet_solved
 
 fn propose(state: State) -> RunningOrder {
+  // Each puzzle that isn't withdrawn is listed once: ranked if it has a solve, and otherwise not.
+  claim if state.has_own_keys() {
+    every id: Text {
+      is_solved = solve_count(state, id) > 0
+      times_ranked(result.groups, id) == (if is_in_book(state, id) and is_solved { 1 } else { 0 })
+        and result.unranked.count(puzzle => puzzle.id == id)
+          == (if is_in_book(state, id) and not is_solved { 1 } else { 0 })
+    }
+  }
+
+  claim every group in result.groups { runs_from_gentle_to_hard(group.puzzles) }
+  claim every group in result.groups {
+    every puzzle in group.puzzles { puzzle.minutes == grading.amount_of(puzzle.difficulty) }
+  }
+
+  claim if state.has_own_keys() {
+    every group in result.groups {
+      every puzzle in group.puzzles { has_true_counts(state, puzzle) }
+    }
+  }
+
   so_far = results.gather(state)
   groups = chains.find_groups(so_far.solvers)
-    .map(group => rank(state, so_far, group))
-    .filter(group => not group.puzzles.is_empty())
+  RunningOrder { groups: rank_each(state, so_far, groups), unranked: list_unranked(state, so_far) }
+}
+
+fn rank_each(state: State, so_far: Results, groups: [Group]) -> List<RankedGroup> {
+  claim if chains.are_apart(groups) {
+    every id: Text {
+      times_ranked(result, id)
+        == if is_in_book(state, id) and chains.is_grouped(groups, id) { 1 } else { 0 }
+    }
+  }
+
+  claim every ranked in result {
+    any group in groups { is_ranking_of(ranked, group, state, so_far) }
+  }
+
+  claim every group in result {
+    every puzzle in group.puzzles { puzzle.minutes == grading.amount_of(puzzle.difficulty) }
+  }
+
+  var found = List<RankedGroup>()
+  for done, group in groups {
+    invariant if chains.are_apart(groups) {
+      every id: Text {
+        times_ranked(found, id)
+          == if is_in_book(state, id) and chains.is_grouped(groups[..done], id) { 1 } else { 0 }
+      }
+    }
+
+    invariant every ranked in found {
+      any source in groups { is_ranking_of(ranked, source, state, so_far) }
+    }
+
+    invariant every ranked in found {
+      every puzzle in ranked.puzzles { puzzle.minutes == grading.amount_of(puzzle.difficulty) }
+    }
+
+    ranked = rank(state, so_far, group)
+    if not ranked.puzzles.is_empty() { found.push(ranked) }
+  }
+
+  found.sorted_by(group => -group.puzzles.size)
+}
+
+fn list_unranked(state: State, so_far: Results) -> List<Unranked> {
+  claim every id: Text {
+    result.count(puzzle => puzzle.id == id)
+      == if is_in_book(state, id) and so_far.tally(id).solves <= 0 { 1 } else { 0 }
+  }
 
   var unranked = List<Unranked>()
   for row in state.puzzles.all() {
+    invariant every id: Text {
+      unranked.count(puzzle => puzzle.id == id)
+        == if _rest.rows_left().get(id) is none
+            and is_in_book(state, id)
+            and so_far.tally(id).solves <= 0 {
+              1
+            } else {
+              0
+            }
+    }
+
     (id, puzzle) = (row.key(), row.value())
     if puzzle.is_withdrawn or so_far.tally(id).solves > 0 { continue }
     reason: Reason = if state.is_ambiguous(puzzle) { :ambiguous } else { :not_yet_solved }
     unranked.push(Unranked { id, title: puzzle.title, reason })
   }
 
-  RunningOrder { groups: groups.sorted_by(group => -group.puzzles.size), unranked }
+  unranked
 }
 
 fn rank(state: State, so_far: Results, group: Group) -> RankedGroup {
-  claim every puzzle in result.puzzles { group.puzzles.has(puzzle.id) }
+  claim is_ranking_of(result, group, state, so_far)
+  claim every puzzle in result.puzzles { puzzle.minutes == grading.amount_of(puzzle.difficulty) }
 
   grades = grading.grade(group)
-  puzzles = in_order(state, so_far, grades).map(id => {
-    tally = so_far.tally(id)
-    Ranked {
-      id,
-      title: state.puzzle(id).title,
-      minutes: grading.amount_of(grades.difficulty_of(id)),
-      solves: tally.solves,
-      failures: tally.failures,
-      mostly_unsolved: is_mostly_unsolved(tally),
-    }
-  })
+  ids = grades.difficulty.keys().filter(id => not state.puzzle(id).is_withdrawn)
+  puzzles = ids.map(id => describe(state, so_far, id, grades.difficulty_of(id)))
+  prove every id: Text {
+    ids.count(other => other == id)
+      == if is_in_book(state, id) and group.puzzles.has(id) { 1 } else { 0 }
+  }
+
+  prove every id: Text {
+    puzzles.count(puzzle => puzzle.id == id) == ids.count(other => other == id)
+  }
 
   testers = List.filled_by(group.solvers.size, at => Pace {
     name: state.tester(group.solvers[at].id).name,
@@ -76,17 +158,74 @@ fn rank(state: State, so_far: Results, group: Group) -> RankedGroup {
     solves: group.solvers[at].times.size,
   })
 
-  RankedGroup { puzzles, testers: testers.sorted_by(pace => pace.name[..]) }
+  RankedGroup { puzzles: in_order(puzzles), testers: testers.sorted_by(pace => pace.name[..]) }
+}
+
+fn describe(state: State, so_far: Results, id: Str, difficulty: Score) -> Ranked {
+  claim result.id == id and shows_tally(result, so_far)
+  claim result.minutes == grading.amount_of(result.difficulty)
+
+  tally = so_far.tally(id)
+  Ranked {
+    id,
+    title: state.puzzle(id).title,
+    difficulty,
+    minutes: grading.amount_of(difficulty),
+    solves: tally.solves,
+    failures: tally.failures,
+    // Then the median tester never finished, so it isn't easy, however quick the others were.
+    mostly_unsolved: tally.failures > tally.solves,
+  }
 }
 
 // Ids are in order of upload, which settles a tie.
-fn in_order(state: State, so_far: Results, grades: Grades) -> List<Text> {
-  claim every id in result { grades.difficulty.has(id) }
+fn in_order(puzzles: [Ranked]) -> List<Ranked> {
+  claim is_permutation(result, puzzles) and runs_from_gentle_to_hard(result)
 
-  grades.difficulty.keys()
-    .filter(id => not state.puzzle(id).is_withdrawn)
-    .sorted_by(id => (is_mostly_unsolved(so_far.tally(id)), grades.difficulty_of(id), id[..]))
+  puzzles.sorted_by(puzzle => (puzzle.mostly_unsolved, puzzle.difficulty, puzzle.id[..]))
 }
 
-// Then the median tester never finished, so the puzzle isn't easy, however quick the others were.
-fn is_mostly_unsolved(tally: Tally) -> Bool { tally.failures > tally.solves }
+// ## Terms for the claims
+
+spec fn is_in_book(state: State, id: Str) -> Bool { state.puzzles.row(id)?.is_withdrawn == false }
+
+spec fn times_ranked(groups: [RankedGroup], id: Str) -> Int {
+  groups.sum(group => group.puzzles.count(puzzle => puzzle.id == id))
+}
+
+// No puzzle comes before a gentler one.
+spec fn runs_from_gentle_to_hard(puzzles: [Ranked]) -> Bool {
+  every later in 0..puzzles.size {
+    every earlier in 0..later { not is_harder(puzzles[earlier], puzzles[later]) }
+  }
+}
+
+spec fn is_harder(a: Ranked, b: Ranked) -> Bool {
+  if a.mostly_unsolved == b.mostly_unsolved {
+    a.difficulty > b.difficulty
+  } else {
+    a.mostly_unsolved
+  }
+}
+
+spec fn has_true_counts(state: State, puzzle: Ranked) -> Bool {
+  puzzle.solves == solve_count(state, puzzle.id)
+    and puzzle.failures == failure_count(state, puzzle.id)
+    and puzzle.mostly_unsolved == (puzzle.failures > puzzle.solves)
+}
+
+spec fn shows_tally(puzzle: Ranked, so_far: Results) -> Bool {
+  tally = so_far.tally(puzzle.id)
+  puzzle.solves == tally.solves
+    and puzzle.failures == tally.failures
+    and puzzle.mostly_unsolved == (tally.failures > tally.solves)
+}
+
+spec fn is_ranking_of(ranked: RankedGroup, group: Group, state: State, so_far: Results) -> Bool {
+  runs_from_gentle_to_hard(ranked.puzzles)
+    and (every puzzle in ranked.puzzles { shows_tally(puzzle, so_far) })
+    and every id: Text {
+      ranked.puzzles.count(puzzle => puzzle.id == id)
+        == if is_in_book(state, id) and group.puzzles.has(id) { 1 } else { 0 }
+    }
+}

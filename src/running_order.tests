@@ -106,6 +106,11 @@ test "a slow tester's puzzle is still found to be the gentlest" with scenarios {
       expect order.json_at("groups.0.puzzles.{place}.minutes") == "{6 + 4 * place}.00"
     }
 
+    expect order.json_at("groups.0.puzzles.0")
+      == `{"id":"`
+        + ids[3]
+        + `","title":"A puzzle","minutes":6.00,"solves":1,"failures":0,`
+        + `"mostly_unsolved":false}`
     expect order.json_at("groups.0.testers")
       == `[{"name":"ann","slowness":0.50,"solves":3},{"name":"bo","slowness":2.00,"solves":4}]`
     expect ann.get("/running-order").status() == 403
