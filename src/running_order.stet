@@ -1,11 +1,13 @@
 // The proposed running order, from gentle to hard.
+part proofs/running_order
+
 import json { Json }
 import server/http { Request }
 import server/verbs { Verbs }
 import ./access { Editor }
-import ./chains { Group }
+import ./chains { Group, Solver }
 import ./grading { Hundredths, Score }
-import ./results { failure_count, Results, solve_count }
+import ./results { failure_count, has_solved, Results, solve_count }
 import ./state { database, State }
 
 pub fn add_routes(edit router: http.Router<Text>) {
@@ -63,9 +65,53 @@ fn propose(state: State) -> RunningOrder {
     }
   }
 
+  // Split the puzzles in two in any way that no tester's stored solves cross. Then no order has
+  // puzzles from both sides, which is to say that a chain connects all of an order's puzzles.
+  claim every side: Set<Text> {
+    if state.has_own_keys() and no_tester_crosses(state, side) {
+      every group in result.groups { is_on_one_side(group, side) }
+    }
+  }
+
+  // And the ends of a chain are never ranked apart.
+  claim every chain: List<Text> {
+    if state.has_own_keys()
+        and is_chain(state, chain)
+        and is_in_book(state, chain[chain.size - 1]) {
+      every group in result.groups {
+        if group.lists(chain[0]) { group.lists(chain[chain.size - 1]) }
+      }
+    }
+  }
+
   so_far = results.gather(state)
   groups = chains.find_groups(so_far.solvers)
-  RunningOrder { groups: rank_each(state, so_far, groups), unranked: list_unranked(state, so_far) }
+  ranked = rank_each(state, so_far, groups)
+  prove every side: Set<Text> {
+    every group in ranked {
+      every source in groups {
+        if state.has_own_keys()
+            and no_tester_crosses(state, side)
+            and is_ranking_of(group, source, state, so_far) {
+          is_on_one_side(group, side)
+        }
+      }
+    }
+  } by {
+    stays_on_one_side(state, so_far, source, group, side)
+  }
+
+  prove every chain: List<Text> {
+    every at in 0..groups.size {
+      if state.has_own_keys() and is_chain(state, chain) and groups[at].puzzles.has(chain[0]) {
+        groups[at].puzzles.has(chain[chain.size - 1])
+      }
+    }
+  } by {
+    stays_in_its_group(state, so_far.solvers, groups, at, chain)
+  }
+
+  RunningOrder { groups: ranked, unranked: list_unranked(state, so_far) }
 }
 
 fn rank_each(state: State, so_far: Results, groups: [Group]) -> List<RankedGroup> {
@@ -191,6 +237,33 @@ spec fn is_in_book(state: State, id: Str) -> Bool { state.puzzles.row(id)?.is_wi
 
 spec fn times_ranked(groups: [RankedGroup], id: Str) -> Int {
   groups.sum(group => group.puzzles.count(puzzle => puzzle.id == id))
+}
+
+spec fn RankedGroup.lists(self, id: Str) -> Bool { @puzzles.count(puzzle => puzzle.id == id) > 0 }
+
+// Someone has solved both puzzles, neither of which is ambiguous.
+spec fn share_a_tester(state: State, a: Str, b: Str) -> Bool {
+  any tester_id: Text {
+    has_solved(state, tester_id, a) and has_solved(state, tester_id, b)
+  }
+}
+
+spec fn is_chain(state: State, ids: [Text]) -> Bool {
+  ids.size > 0 and every at in 1..ids.size { share_a_tester(state, ids[at - 1], ids[at]) }
+}
+
+spec fn no_tester_crosses(state: State, side: Set<Text>) -> Bool {
+  every a: Text {
+    every b: Text {
+      if share_a_tester(state, a, b) { side.has(a) == side.has(b) }
+    }
+  }
+}
+
+spec fn is_on_one_side(group: RankedGroup, side: Set<Text>) -> Bool {
+  every a in group.puzzles {
+    every b in group.puzzles { side.has(a.id) == side.has(b.id) }
+  }
 }
 
 // No puzzle comes before a gentler one.
