@@ -3,7 +3,7 @@ import error
 import ./access
 import ./chains
 import ./choosing { Offer }
-import ./grid { Grid, Rows }
+import ./grid { Rows }
 import ./results
 import ./state { Ambiguity, Assignment, AssignmentKey, Minutes, Outcome, Puzzle, State }
 import ./symmetry
@@ -19,8 +19,19 @@ pub fn hand_out(edit state: State, tester_id: Str) -> Text {
   claim if succeeds {
     state.puzzles.row(result) is some(given)
       and is_new_to(old state, tester_id, given)
-      and state.assignments.row((tester_id, given.fingerprint)) is not none
+      and saves_only(old state, state, tester_id, result, :open)
   }
+
+  // A tester who holds no puzzle is refused only when none is new to them.
+  claim if is_free(old state, tester_id) {
+    every id: Text {
+      if (old state).puzzles.row(id) is some(puzzle) and is_new_to(old state, tester_id, puzzle) {
+        succeeds
+      }
+    }
+  }
+
+  claim if fails { identical(state, old state) }
 
   // Whatever the fingerprints say, no grid that they had before looks like this one.
   claim if succeeds and (old state).is_consistent() and state.puzzles.row(result) is some(given) {
@@ -47,7 +58,7 @@ pub fn hand_out(edit state: State, tester_id: Str) -> Text {
     state.tells_grids_apart(earlier, puzzle_id)
   }
 
-  state.assignments.insert(key, Assignment { puzzle_id, outcome: :open })
+  state.save_assignment(key, Assignment { puzzle_id, outcome: :open })
   puzzle_id
 }
 
@@ -108,9 +119,21 @@ pub fn take_answer(
   claim if succeeds {
     state.puzzles.row(puzzle_id) is some(asked)
       and result == grid.solves(asked.grid, answer)
-      and state.assignments.row((tester_id, asked.fingerprint))?.outcome
-        == if result { :solved(minutes) } else { :wrong(minutes) }
+      and saves_only(
+        old state,
+        state,
+        tester_id,
+        puzzle_id,
+        if result { :solved(minutes) } else { :wrong(minutes) },
+      )
   }
+
+  // An answer of the right shape is always taken from a tester who holds the puzzle.
+  claim succeeds
+    == (holds(old state, tester_id, puzzle_id)
+      and (old state).puzzles.row(puzzle_id) is some(asked)
+      and has_side(answer, asked.grid.clues.size))
+  claim if fails { identical(state, old state) }
 
   claim if succeeds and state.puzzles.row(puzzle_id) is some(asked) {
     differs = state.solutions.row(puzzle_id) != some(access.for_editor_only(answer))
@@ -129,7 +152,7 @@ pub fn take_answer(
 
   is_valid = puzzle.grid.is_solved_by(answer)
   outcome: Outcome = if is_valid { :solved(minutes) } else { :wrong(minutes) }
-  state.assignments.put(key, Assignment { puzzle_id, outcome })
+  state.save_assignment(key, Assignment { puzzle_id, outcome })
 
   found = access.for_editor_only(answer)
   if is_valid and found != state.solution_of(puzzle_id) and not state.is_ambiguous(puzzle) {
@@ -140,8 +163,15 @@ pub fn take_answer(
 }
 
 pub fn give_up(edit state: State, tester_id: Str, puzzle_id: Str) {
+  claim succeeds == holds(old state, tester_id, puzzle_id)
+  claim if succeeds {
+    saves_only(old state, state, tester_id, puzzle_id, :gave_up)
+  } else {
+    identical(state, old state)
+  }
+
   key = key_of_open_claim(state, tester_id, puzzle_id)
-  state.assignments.put(key, Assignment { puzzle_id, outcome: :gave_up })
+  state.save_assignment(key, Assignment { puzzle_id, outcome: :gave_up })
 }
 
 // A puzzle that this tester was never given gets 404, as if it didn't exist.
@@ -154,4 +184,38 @@ fn key_of_open_claim(state: State, tester_id: Str, puzzle_id: Str) -> Assignment
   }
 
   key
+}
+
+// ## Terms for the claims
+
+spec fn is_free(state: State, tester_id: Str) -> Bool {
+  every key: AssignmentKey {
+    if key.0 == tester_id { state.assignments.row(key)?.outcome != :open }
+  }
+}
+
+spec fn holds(state: State, tester_id: Str, puzzle_id: Str) -> Bool {
+  state.puzzles.row(puzzle_id) is some(puzzle)
+    and state.assignments.row((tester_id, puzzle.fingerprint)) is some(assignment)
+    and assignment.puzzle_id == puzzle_id
+    and assignment.outcome is :open
+}
+
+// This tester's attempt at this puzzle now has this outcome, and no other attempt has changed.
+spec fn saves_only(
+  was: State,
+  now: State,
+  tester_id: Str,
+  puzzle_id: Str,
+  outcome: Outcome,
+) -> Bool {
+  was.puzzles.row(puzzle_id) is some(puzzle)
+    and now.assignments.differs_only_at(was.assignments, (tester_id, puzzle.fingerprint))
+    and now.assignments.row((tester_id, puzzle.fingerprint)) is some(assignment)
+    and assignment.puzzle_id == puzzle_id
+    and assignment.outcome == outcome
+}
+
+spec fn has_side(rows: Rows, side: Int) -> Bool {
+  rows.size == side and every row in rows { row.size == side }
 }

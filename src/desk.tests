@@ -3,7 +3,7 @@ import ./state { Tester }
 
 // The puzzles' ids are "0", "1" and so on, and so are the testers'.
 fn desk_with(clue_counts: [Int], tester_count: Size) -> State {
-  var state = State {}
+  var state = State()
   for id in 0..tester_count { state.testers.put("{id}", Tester { name: "tester {id}" }) }
   for id, count in clue_counts {
     state.puzzles.put("{id}", Puzzle("A puzzle", boxed(first_cells(count))))

@@ -12,14 +12,18 @@ import server/private_rows
 import server/saved_state
 import ./access
 import ./accounts
+import ./desk
 import ./puzzles
 import ./running_order
 import ./solving
-import ./state { database, editor_role }
+import ./state { database, editor_role, State }
 
 // A stored solution can only be read with the editor's credentials in hand.
 claim never uses private_rows.read_as except [access.show_to_editor]
 claim never uses private_rows.Private.read_for_index
+
+// These three claim what they save, so a solve on record is always an answer that was checked.
+claim never uses State.save_assignment except [desk.hand_out, desk.take_answer, desk.give_up]
 
 fn add_routes(edit router: http.Router<Text>) {
   accounts.add_routes(edit router)

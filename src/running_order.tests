@@ -6,12 +6,12 @@ import ./state { Assignment, AssignmentKey, Outcome, Puzzle, Tester }
 
 // Takes a tester's name, a puzzle from "a" to "d", and how that attempt ended.
 fn state_after(attempts: [(Str, Str, Outcome)]) -> State {
-  var state = State {}
+  var state = State()
   for at, id in ["a", "b", "c", "d"] { state.puzzles.put(id, Puzzle(id, boxed(first_cells(at)))) }
   for (name, puzzle_id, outcome) in attempts {
     state.testers.put(name, Tester { name })
     key: AssignmentKey = (name, state.puzzle(puzzle_id).fingerprint)
-    state.assignments.put(key, Assignment { puzzle_id, outcome })
+    state.save_assignment(key, Assignment { puzzle_id, outcome })
   }
 
   state

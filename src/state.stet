@@ -44,12 +44,14 @@ pub type State {
   pub testers: store.Table<Text, Tester> = store.Table(),  // by account id
   pub puzzles: store.Table<Text, Puzzle> = store.Table(),  // by id, which is in order of upload
   pub solutions: store.Table<Text, Private<Rows>> = store.Table(),  // by puzzle id
-  pub assignments: store.Table<AssignmentKey, Assignment, store.InMemory, AssignmentIndexes> =
+  pub readonly assignments: store.Table<AssignmentKey, Assignment, store.InMemory, AssignmentIndexes> =
     store.Table(),
   pub ambiguities: store.Table<Fingerprint, Ambiguity> = store.Table(),
 }
 
 pub State is store.Tables
+
+pub fn State.new() -> State { State {} }
 
 pub const database = saved_state.Database<State>.new()
 
@@ -67,6 +69,11 @@ pub fn State.solution_of(self, puzzle_id: Str) -> Private<Rows> {
 }
 
 pub fn State.is_ambiguous(self, puzzle: Puzzle) -> Bool { @ambiguities.has(puzzle.fingerprint) }
+
+// This is the only way to change that table, and main.stet lists who may call it.
+pub fn State.save_assignment(edit self, key: AssignmentKey, take assignment: Assignment) {
+  @assignments.put(key, assignment)
+}
 
 // ## What holds of all the stored data
 
