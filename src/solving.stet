@@ -1,5 +1,7 @@
 // The testers' routes. A tester is shown a grid but not its title, which might hint at how hard it
 // is.
+part privacy
+
 import error
 import json { Json }
 import server/http { Created, Reply, Request, Response, SignedIn }
@@ -7,20 +9,14 @@ import server/verbs { Verbs }
 import ./access
 import ./desk
 import ./grid { Region, Rows }
-import ./state { database, Minutes, State }
+import ./state { Ambiguity, database, Minutes, State }
+import ./symmetry { Fingerprint }
 
 pub fn add_routes(edit router: http.Router<Text>) {
   router.write("POST /claims", claim_puzzle)
   router.read("GET /claims/current", show_current)
   router.write("POST /claims/:id/answer", send_answer)
   router.write("POST /claims/:id/give-up", give_up)
-}
-
-data Sheet is Json { id: Text, clues: Rows, regions: List<Region> }
-
-fn sheet(state: State, puzzle_id: Str) -> Sheet {
-  puzzle = state.puzzle(puzzle_id)
-  Sheet { id: puzzle_id, clues: puzzle.grid.clues, regions: puzzle.grid.regions }
 }
 
 fn claim_puzzle(caller: SignedIn<Text>, request: Request) -> Response {
@@ -32,29 +28,45 @@ fn claim_puzzle(caller: SignedIn<Text>, request: Request) -> Response {
 }
 
 fn show_current(caller: SignedIn<Text>, request: Request) -> Sheet {
-  database.read(request, state => {
-    access.require_tester(state, caller.id)
-    sheet(state, error.found(desk.open_claim(state, caller.id)))
-  })
+  database.read(request, state => current_sheet(state, caller.id))
 }
 
-data Returned is Json { answer: Rows, minutes: Minutes }
+pub data Returned is Json { answer: Rows, minutes: Minutes }
+
+fn send_answer(caller: SignedIn<Text>, request: Request, id: Str, sent: Returned) -> Response {
+  database.write(request, caller, (state, tx) => reply_to_answer(edit state, tx.user_id, id, sent))
+}
+
+fn give_up(caller: SignedIn<Text>, request: Request, id: Str) -> Response {
+  database.write(request, caller, (state, tx) => reply_to_give_up(edit state, tx.user_id, id))
+}
+
+// ## The replies
+// The proof in privacy.stet is about these and not the handlers, so put any new logic here.
+
+data Sheet is Json { id: Text, clues: Rows, regions: List<Region> }
+
+fn sheet(state: State, puzzle_id: Str) -> Sheet {
+  puzzle = state.puzzle(puzzle_id)
+  Sheet { id: puzzle_id, clues: puzzle.grid.clues, regions: puzzle.grid.regions }
+}
+
+fn current_sheet(state: State, user_id: Str) -> Sheet {
+  access.require_tester(state, user_id)
+  sheet(state, error.found(desk.open_claim(state, user_id)))
+}
 
 // This doesn't say whether the answer was the editor's, since that would tell of her solution.
 data Verdict is Json { valid: Bool }
 
-fn send_answer(caller: SignedIn<Text>, request: Request, id: Str, sent: Returned) -> Response {
-  database.write(request, caller, (state, tx) => {
-    access.require_tester(state, tx.user_id)
-    valid = desk.take_answer(edit state, tx.user_id, id, sent.answer, sent.minutes)
-    http.json_of(200, Verdict { valid })
-  })
+fn reply_to_answer(edit state: State, user_id: Str, id: Str, sent: Returned) -> Response {
+  access.require_tester(state, user_id)
+  valid = desk.take_answer(edit state, user_id, id, sent.answer, sent.minutes)
+  http.json_of(200, Verdict { valid })
 }
 
-fn give_up(caller: SignedIn<Text>, request: Request, id: Str) -> Response {
-  database.write(request, caller, (state, tx) => {
-    access.require_tester(state, tx.user_id)
-    desk.give_up(edit state, tx.user_id, id)
-    http.empty(204)
-  })
+fn reply_to_give_up(edit state: State, user_id: Str, id: Str) -> Response {
+  access.require_tester(state, user_id)
+  desk.give_up(edit state, user_id, id)
+  http.empty(204)
 }
