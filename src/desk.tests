@@ -76,3 +76,36 @@ test "a tester gets each grid once, and is refused only when none is left" (
     expect state.ambiguities.size() == if is_marked { 1 } else { 0 }
   }
 }
+
+type OneOfFour = Int where 0 <= it < 4
+
+// The proof of `choose` takes its offers on trust, so this checks them. A turn is a claim or, if
+// the tester holds a puzzle, its return, so that claims overlap.
+test "if a solve could join a tester to another group, they're given such a puzzle" (
+  turns: List<(OneOfFour, Bool)>,
+) {
+  var state = desk_with([1, 2, 3, 4, 5, 6], 4)
+  var had = List.filled(4, Set<Text>()), solved = List.filled(4, Set<Text>())
+  for (tester, solves_it) in turns {
+    if open_claim(state, "{tester}") is some(held) {
+      if solves_it {
+        solve(edit state, "{tester}", held)
+        solved[tester].add(held)
+      } else {
+        give_up(edit state, "{tester}", held)
+      }
+    } else if had[tester].size < 6 {
+      var own = copy solved[tester]
+      for _ in solved {
+        for theirs in solved {
+          if theirs.has_any(own) { own.add_all(theirs) }
+        }
+      }
+
+      links = solved.flat_map(theirs => theirs.difference(own).difference(had[tester]).keys())
+      id = hand_out(edit state, "{tester}")
+      expect links.is_empty() or links.has(id)
+      had[tester].add(id)
+    }
+  }
+}

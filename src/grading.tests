@@ -31,6 +31,14 @@ test "a median is the middle score, or halfway between the middle two" {
   expect median([7]) == 7 and median([900, 1, 3]) == 3 and median([2, 900, -5, 4]) == 3
 }
 
+type Modest = Int where -30_000_000_000 <= it <= 30_000_000_000
+
+// The order is proved of the scores, and the editor sees the minutes.
+test "a higher score is never shown as fewer minutes" (score: Modest, more: u32) {
+  expect (amount_of(score) else panic("too large"))
+    <= (amount_of(score + more) else panic("too large"))
+}
+
 test "a lone tester's times are taken as they are" {
   expect difficulties([[12, 5, 100_000]]) == [12, 5, 100_000]
 }

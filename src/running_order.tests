@@ -2,7 +2,7 @@ import server/scenarios { kill, start }
 import ./desk
 import ./samples { boxed, first_cells, other_solution, rows, solution }
 import ./scenes { add_puzzle, answer, claim_next, log_in_editor, new_tester, with_server }
-import ./state { Assignment, AssignmentKey, Outcome, Puzzle, Tester }
+import ./state { Ambiguity, Assignment, AssignmentKey, Outcome, Puzzle, Tester }
 
 // Takes a tester's name, a puzzle from "a" to "d", and how that attempt ended.
 fn state_after(attempts: [(Str, Str, Outcome)]) -> State {
@@ -77,6 +77,76 @@ test "puzzles that tie stay in order of upload" {
     ("ann", "a", :solved(5)),
     ("ann", "b", :solved(5)),
   ])) == ["abc"]
+}
+
+type Few = Int where 0 <= it < 4
+type Fate = kept | withdrawn | ambiguous | both
+
+fn meet_fate(edit state: State, id: Str, fate: Fate) {
+  if fate is :withdrawn | :both {
+    expect state.puzzles.update(id, puzzle => { puzzle.is_withdrawn = true })
+  }
+
+  if fate is :ambiguous | :both {
+    found = access.for_editor_only(rows(other_solution))
+    mark = Ambiguity { puzzle_id: id, tester_id: "ann", answer: found }
+    state.ambiguities.put(state.puzzle(id).fingerprint, mark)
+  }
+}
+
+// This covers what the claims on `propose` leave out.
+test "the reply's minutes, titles, testers and reasons agree with the attempts" (
+  attempts: List<(Few, Few, Outcome)>,
+  fates: List<(Few, Fate)>,
+) {
+  (names, ids) = (["ann", "bo", "cy", "di"], ["a", "b", "c", "d"])
+  var state =
+    state_after(attempts.map(((tester, at, outcome)) => (names[tester], ids[at], outcome)))
+  for (at, fate) in fates.first_items(2) { meet_fate(edit state, ids[at], fate) }
+
+  // A later attempt by the same tester replaces an earlier one, as it does in `state_after`.
+  solves = Map
+    .of(attempts, ((tester, at, outcome)) => ((tester, at), outcome))
+    .filter_map(((tester, at), outcome) => {
+      counts = outcome is :solved(_) and not state.is_ambiguous(state.puzzle(ids[at]))
+      if counts { (names[tester], ids[at]) } else { none }
+    })
+
+  order = propose(state)
+  expect order.groups.map(group => -group.puzzles.size).is_sorted()
+  for group in order.groups {
+    expect not group.puzzles.is_empty() and group.puzzles.all(puzzle => puzzle.title == puzzle.id)
+    expect group.puzzles
+      .map(puzzle => (puzzle.mostly_unsolved, puzzle.minutes else panic("too large")))
+      .is_sorted()
+
+    linked = linked_testers(solves, group.puzzles[0].id)
+    expect group.testers.map(pace => pace.name) == linked.sorted()
+    for pace in group.testers {
+      expect pace.solves == solves.count(solve => solve.0 == pace.name)
+    }
+  }
+
+  for puzzle in order.unranked {
+    expect puzzle.title == puzzle.id
+    expect (puzzle.reason == :ambiguous) == state.is_ambiguous(state.puzzle(puzzle.id))
+  }
+}
+
+// A slow model of whom a chain leads to from this puzzle. A solve is a name and a puzzle's id.
+fn linked_testers(solves: [(Str, Str)], start: Str) -> List<Text> {
+  var testers = Set<Text>(), puzzles = Set<Text>()
+  puzzles.add(start)
+  for _ in solves {
+    for (name, id) in solves {
+      if testers.has(name) or puzzles.has(id) {
+        testers.add(name)
+        puzzles.add(id)
+      }
+    }
+  }
+
+  testers.keys()
 }
 
 // Bo is four times as slow as Ann, and only he solves the easiest puzzle. It takes him longer than
