@@ -87,30 +87,8 @@ fn propose(state: State) -> RunningOrder {
   so_far = results.gather(state)
   groups = chains.find_groups(so_far.solvers)
   ranked = rank_each(state, so_far, groups)
-  prove every side: Set<Text> {
-    every group in ranked {
-      every source in groups {
-        if state.has_own_keys()
-            and no_tester_crosses(state, side)
-            and is_ranking_of(group, source, state, so_far) {
-          is_on_one_side(group, side)
-        }
-      }
-    }
-  } by {
-    stays_on_one_side(state, so_far, source, group, side)
-  }
-
-  prove every chain: List<Text> {
-    every at in 0..groups.size {
-      if state.has_own_keys() and is_chain(state, chain) and groups[at].puzzles.has(chain[0]) {
-        groups[at].puzzles.has(chain[chain.size - 1])
-      }
-    }
-  } by {
-    stays_in_its_group(state, so_far.solvers, groups, at, chain)
-  }
-
+  proof groups_have_the_solved(state, so_far.solvers, groups)
+  proof rankings_follow_the_chains(state, so_far, groups, ranked)
   RunningOrder { groups: ranked, unranked: list_unranked(state, so_far) }
 }
 

@@ -1,6 +1,86 @@
 // Why the groups in the reply are just those that the stored solves connect.
 part of running_order
 
+spec fn are_the_groups(state: State, solvers: [Solver], groups: [Group]) -> Bool {
+  results.are_the_solvers(state, solvers)
+    and chains.are_apart(groups)
+    and chains.come_from(groups, solvers)
+    and every solver in solvers { chains.is_in_a_group(groups, solver) }
+}
+
+proof fn groups_have_the_solved(state: State, solvers: [Solver], groups: [Group]) {
+  require if state.has_own_keys() { are_the_groups(state, solvers, groups) }
+  claim if state.has_own_keys() {
+    every id: Text {
+      chains.is_grouped(groups, id) == (solve_count(state, id) > 0)
+    }
+  }
+
+  if not state.has_own_keys() { return }
+  prove every id: Text {
+    chains.is_grouped(groups, id) == (solve_count(state, id) > 0)
+  } by {
+    prove chains.is_grouped(groups, id) == any solver in solvers { solver.times.has(id) }
+    prove every solver in solvers {
+      if solver.times.has(id) { solve_count(state, id) > 0 }
+    } by {
+      prove has_solved(state, solver.id, id) and state.testers.row(solver.id) is not none
+    }
+  }
+}
+
+proof fn rankings_follow_the_chains(
+  state: State,
+  so_far: Results,
+  groups: [Group],
+  ranked: [RankedGroup],
+) {
+  require if state.has_own_keys() { are_the_groups(state, so_far.solvers, groups) }
+  require every group in ranked {
+    any source in groups { is_ranking_of(group, source, state, so_far) }
+  }
+
+  claim every side: Set<Text> {
+    if state.has_own_keys() and no_tester_crosses(state, side) {
+      every group in ranked { is_on_one_side(group, side) }
+    }
+  }
+
+  claim every chain: List<Text> {
+    if state.has_own_keys()
+        and is_chain(state, chain)
+        and is_in_book(state, chain[chain.size - 1]) {
+      every group in ranked {
+        if group.lists(chain[0]) { group.lists(chain[chain.size - 1]) }
+      }
+    }
+  }
+
+  prove every side: Set<Text> {
+    every group in ranked {
+      every source in groups {
+        if state.has_own_keys()
+            and no_tester_crosses(state, side)
+            and is_ranking_of(group, source, state, so_far) {
+          is_on_one_side(group, side)
+        }
+      }
+    }
+  } by {
+    stays_on_one_side(state, so_far, source, group, side)
+  }
+
+  prove every chain: List<Text> {
+    every at in 0..groups.size {
+      if state.has_own_keys() and is_chain(state, chain) and groups[at].puzzles.has(chain[0]) {
+        groups[at].puzzles.has(chain[chain.size - 1])
+      }
+    }
+  } by {
+    stays_in_its_group(state, so_far.solvers, groups, at, chain)
+  }
+}
+
 proof fn stays_on_one_side(
   state: State,
   so_far: Results,
