@@ -116,15 +116,7 @@ fn moved_clues(grid: Grid, orientation: Orientation) -> Rows {
   side = grid.side()
   var clues = List.filled(side, List.filled(side, blank))
   for row in 0..side {
-    invariant is_page(clues, side)
-    invariant every r in 0..row {
-      every c in 0..side {
-        clue_at(clues, lands(orientation, (r, c), side)) == grid.clues[r][c]
-      }
-    }
-
     for column in 0..side {
-      invariant is_page(clues, side)
       invariant every r in 0..=row {
         every c in 0..side {
           if r < row or c < column {

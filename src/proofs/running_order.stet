@@ -21,11 +21,6 @@ proof fn groups_have_the_solved(state: State, solvers: [Solver], groups: [Group]
     chains.is_grouped(groups, id) == (solve_count(state, id) > 0)
   } by {
     prove chains.is_grouped(groups, id) == any solver in solvers { solver.times.has(id) }
-    prove every solver in solvers {
-      if solver.times.has(id) { solve_count(state, id) > 0 }
-    } by {
-      prove has_solved(state, solver.id, id) and state.testers.row(solver.id) is not none
-    }
   }
 }
 
@@ -92,7 +87,6 @@ proof fn stays_on_one_side(
   require every solver in source.solvers { results.has_stored_times(state, solver) }
   claim is_on_one_side(ranked, side)
 
-  prove every puzzle in ranked.puzzles { source.puzzles.has(puzzle.id) }
   prove every at in 0..source.solvers.size {
     is_beside(source.solvers[0], source.solvers[at], side)
   } by {
@@ -120,9 +114,6 @@ proof fn is_beside_the_first(state: State, group: Group, at: Int, side: Set<Text
   spec solver = group.solvers[at]
   prove every a, _ in solver.times {
     every b, _ in solver.times { side.has(a) == side.has(b) }
-  } by {
-    prove has_solved(state, solver.id, a) and has_solved(state, solver.id, b)
-    prove share_a_tester(state, a, b)
   }
 
   prove every earlier in 0..at { is_beside(group.solvers[0], group.solvers[earlier], side) } by {

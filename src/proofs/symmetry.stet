@@ -60,17 +60,11 @@ proof fn dedup_leaves_no_ties(regions: [Region]) {
   claim regions.deduped().strictly_sorted((a, b) => a < b)
 
   spec kept = regions.deduped()
-  prove kept.sorted((a, b) => a < b)
   prove every j in 0..kept.size {
     every i in 0..j { kept[i] < kept[j] }
   } by {
     prove not kept[j] < kept[j - 1] and not kept[j - 1] < kept[i] and kept[j] != kept[j - 1]
-    regions_are_ordered(kept[i], kept[j - 1], kept[j])
   }
-}
-
-proof fn regions_are_ordered(a: Region, b: Region, c: Region) {
-  claim if not b < a and not c < b and b != c { a < c }
 }
 
 // Mirroring and turning a cell, and then moving it by `second`, is the same as moving it by
@@ -120,14 +114,8 @@ proof fn same_clues(
   prove every row in 0..side { of_a[row] == of_b[row] } by {
     prove every column in 0..side { of_a[row][column] == of_b[row][column] } by {
       spec cell = source(whole, (row, column), side)
-      spec image = turned(cell, side, mirrors, turns)
       one_cell_decides(mirrors, turns, second, whole, side)
       prove 0 <= cell.0 < side and 0 <= cell.1 < side and lands(whole, cell, side) == (row, column)
-      prove 0 <= image.0 < side
-        and 0 <= image.1 < side
-        and lands(second, image, side) == (row, column)
-      prove of_a[row][column] == a.clues[cell.0][cell.1]
-      prove of_b[row][column] == b.clues[image.0][image.1]
     }
   }
 }
@@ -154,9 +142,9 @@ proof fn same_region(
   require is_moved_region(of_a, from, whole, side), is_moved_region(of_b, to, second, side)
   claim identical(of_a, of_b)
 
+  // Each cell lands in the same place either way, and a set of cells has one sorted order.
   one_cell_decides(mirrors, turns, second, whole, side)
   prove every cell in of_a { of_b.has(cell) }
-  prove every cell in of_b { of_a.has(cell) }
   same_members_sorted(of_a, of_b, (a, b) => a < b)
 }
 
@@ -191,8 +179,6 @@ proof fn same_regions(
     same_region(from, to, side, mirrors, turns, second, whole, x, y)
   }
 
-  prove every x in of_a { of_b.has(x) }
-  prove every y in of_b { of_a.has(y) }
   same_members_sorted(of_a, of_b, (x, y) => x < y)
 }
 
