@@ -4,6 +4,9 @@
 - Is a grid "the same" when its numbers are swapped (every 1 for a 2), or when one clue is added to
   mend an ambiguous puzzle? The spec names only rotating and mirroring, so these count as new grids,
   and a tester may get both.
+- May a tester work out whether their own valid answer was the editor's? They aren't told, but an
+  ambiguous puzzle links nobody, so the puzzle that they get next can depend on it. This is allowed,
+  since it shows them no solution but the one that they found.
 - The spec doesn't say where "easy" ends. The desk gives each puzzle's minutes and an order, and the
   editor draws the line.
 
@@ -17,6 +20,8 @@
 5. Puzzles are ranked together only when a chain of shared testers connects them.
 6. A puzzle doesn't look easy just because a fast tester got it, or hard because a slow one did.
 7. A result that the desk has accepted is never lost, changed or counted twice.
+8. Each order runs from gentle to hard, and every puzzle that isn't withdrawn is in the running
+   order exactly once, ranked or unranked.
 
 ## Other rules
 - There is one desk, and only the editor creates accounts, since someone with two could get a grid

@@ -70,32 +70,56 @@ in different groups can't be compared. Look at `solves` too: it takes three to o
 
 ## What's proved, and what's tested
 
-Proved:
-- The check of an answer passes exactly when the answer keeps the clues and every row, column and
-  region holds every number once. That is the verdict that's recorded.
-- An answer marks a puzzle as ambiguous exactly when it's valid and differs from the editor's. No
-  route removes a mark, or changes a grid, a solution or a returned result. That an upload saves the
-  solution that was sent is only tested.
-- A tester is never given a grid with the fingerprint of one that they've had, and no route erases
-  that record. That rotated and mirrored grids share a fingerprint is only tested, against a model.
-- The puzzles in one order were all solved by testers whom a chain of shared puzzles connects.
-  Collecting the solves from the store is only tested, and so is that connected groups aren't split.
-- If any puzzle on offer would join a tester to another group, such a puzzle is chosen. Working out
-  which puzzles would do that is only tested.
+The proofs are about calls that return, and take the store's and the server library's word for what
+they do. They prove that a new desk's data is consistent, and that every route keeps it so: each
+puzzle has its own grid's fingerprint, and each attempt is filed under its puzzle's. Nothing checks
+that of data that was edited by other means.
+
+### Proved
+- **Answers.** The check passes exactly when an answer keeps the clues, and every row, column and
+  region holds every number once. An answer of the right shape is always taken from a tester who
+  holds the puzzle, and that verdict is what's recorded. No other code can record a solve, and no
+  route changes or removes a returned result, a grid or a solution.
+- **Ambiguity.** An answer marks a puzzle exactly when it's valid and differs from the editor's. No
+  route removes a mark.
+- **No grid twice.** A tester is never given a grid that they've had, even rotated or mirrored, or
+  with its regions listed in another order. A withdrawn or ambiguous puzzle goes to nobody new, and
+  no route undoes a withdrawal. A tester who holds no puzzle is refused only if each of the others
+  has the fingerprint of one that they've had. That different grids get different fingerprints is
+  only tested, and rests on SHA-256.
+- **Chains.** Two puzzles in the running order are in the same group exactly when a chain of shared
+  testers connects them. Each link is a stored, valid solve of a puzzle that isn't ambiguous.
+- **The order.** Each puzzle that isn't withdrawn is in it exactly once: ranked if it's been solved
+  and isn't ambiguous, and otherwise unranked. A ranked puzzle's `solves` and `failures` count each
+  stored result once. In a group, the `mostly_unsolved` puzzles come last, and otherwise none comes
+  before one with a gentler grade. These proofs stop at the value that's turned into JSON.
+- **Solutions.** Replacing a stored solution, the editor's or one that a tester found, changes no
+  reply or refusal when a tester looks at their puzzle, answers or gives up. That's proved of one
+  request at a time, and of the functions that those three handlers call. For `POST /claims` it's
+  only tested.
+- **Choosing.** If any puzzle on offer would join a tester to another group, such a puzzle is
+  chosen. Working out which puzzles would do that is only tested, against a model.
 - A median has at most half of its values on either side.
 
-The compiler checks that a stored solution, the editor's or a tester's, can only be read with the
-editor's credentials. It can be compared with an answer without them. A test checks that a tester
-gets the same replies whichever solution the editor gave.
+The compiler checks that a stored solution can only be read with the editor's credentials, and that
+only an upload or the check of an answer can compare one with a guess.
 
-Checked on every write: only the editor changes puzzles and testers, and a tester has at most one
-puzzle open.
+That a puzzle is ambiguous isn't kept secret. A mark changes which puzzles link testers, so the
+puzzle that a tester gets next can hint at whether their own valid answer was the editor's.
 
-Only tested:
-- The grades and their order. With steady testers the true difficulties are found, slowing one
-  tester down moves no puzzle against another, and a noisy book comes out close to its true order.
-- Who may call each route, requests that race, and that accepted answers survive crashes, power
-  failures and a full disk.
+### Checked on every write
+Only the editor changes puzzles and testers, and a tester has at most one puzzle open.
+
+### Only tested
+- The grades. With steady testers the true difficulties are found, slowing one tester down moves no
+  puzzle against another, and a noisy book comes out close to its true order.
+- The rest of the running order: that a harder grade never shows as fewer minutes, ties, the order
+  of the groups, their lists of testers, the titles, and why a puzzle is unranked.
+- That an upload saves the grid and the solution that were sent, and refuses a wrong solution.
+- That over several requests a tester gets the same replies whichever solution the editor gave, and
+  whichever other one another tester found. How long a reply takes isn't compared.
+- Who may call each route, and that an ended session may call none. Also requests that race, and
+  that accepted answers survive crashes, power failures and a full disk.
 
 Each claim looks at every attempt so far. With 1,000 puzzles, 48 testers and 12,000 attempts, the
 slowest request took 0.2 s while 12 testers called at once. The desk isn't built for hundreds of
