@@ -87,8 +87,8 @@ that of data that was edited by other means.
   no route undoes a withdrawal. A tester who holds no puzzle is refused only if each of the others
   has the fingerprint of one that they've had. That different grids get different fingerprints is
   only tested, and rests on SHA-256.
-- **Chains.** Two puzzles in the running order are in the same group exactly when a chain of shared
-  testers connects them. Each link is a stored, valid solve of a puzzle that isn't ambiguous.
+- **Chains.** Two ranked puzzles are in the same group exactly when a chain of shared testers
+  connects them. Each link is a stored, valid solve of a puzzle that isn't ambiguous.
 - **The order.** Each puzzle that isn't withdrawn is in it exactly once: ranked if it's been solved
   and isn't ambiguous, and otherwise unranked. A ranked puzzle's `solves` and `failures` count each
   stored result once. In a group, the `mostly_unsolved` puzzles come last, and otherwise none comes
