@@ -54,6 +54,12 @@ test "one tester's bad day doesn't move a puzzle, whoever and whichever it is" {
   expect difficulties(minutes) == [10, 20, 30]
 }
 
+// The desk gives these puzzles to four testers who start together. Each has three solves.
+test "one bad day is outvoted even when no tester has had every puzzle" {
+  expect difficulties([[100, 12, 14, 0], [10, 12, 0, 16], [10, 0, 14, 16], [0, 12, 14, 16]])
+    == [10, 12, 14, 16]
+}
+
 test "a long chain of absurd times is still put in order" {
   minutes = List.filled_by(200, tester => {
     List.filled_by(201, puzzle => if puzzle == tester {
