@@ -119,3 +119,61 @@ test "however erratic the times, slowing one tester down moves no puzzle against
     expect ((after[at] - after[0]) - (before[at] - before[0])).abs() <= rounding
   }
 }
+
+type Ring = Int where 3 <= it <= 12
+
+// The testers sit in a ring, and each has three puzzles in a row and perhaps others. So three
+// separate chains connect any two puzzles.
+test "where three chains connect everything, one odd time moves no puzzle" (
+  seed: u64,
+  testers: Ring,
+) {
+  var rng = random.new(seed)
+  slowness = List.filled_by(testers, _ => 1 + rng.below(10))
+  truth = List.filled_by(testers, _ => 1 + rng.below(90))
+  var minutes = List.filled_by(testers, tester => List.filled_by(testers, puzzle => {
+    is_solved = (puzzle - tester).floor_mod(testers) < 3 or rng.below(12) == 0
+    if is_solved { slowness[tester] * truth[puzzle] } else { 0 }
+  }))
+
+  steady = scores_of(minutes)
+  unlucky = rng.below(testers)
+  puzzle = (unlucky + rng.below(3)) % testers
+  minutes[unlucky][puzzle] = 1 + rng.below(5_000)
+  for at, score in scores_of(minutes) { expect (score - steady[at]).abs() <= rounding }
+}
+
+// How far the times are, in all, from the closest that any difficulties come at these speeds.
+fn total_miss(group: Group, slowness: [Score]) -> Int {
+  group.puzzles.keys().sum(id => {
+    var times = List<Score>()
+    for at, solver in group.solvers {
+      if solver.times.get(id) is some(minutes) { times.push(score_of(minutes) - slowness[at]) }
+    }
+
+    times.map(guess => times.sum(time => (time - guess).abs())).min() else panic("it was solved")
+  })
+}
+
+type Handful = Int where 1 <= it <= 7
+
+// A median is the value that misses its numbers by least. This asks the same of all the grades
+// together. Times that come from only a few values give many ties.
+test "no set of testers fits the times better by being called faster or slower" (
+  seed: u64,
+  testers: Handful,
+  has_ties: Bool,
+) {
+  var rng = random.new(seed), noise = random.new(seed +% 1)
+  longest = if has_ties { 3 } else { 100_000 }
+  minutes = random_table(edit rng, testers, (_, _) => 1 + noise.below(longest))
+  [group] = groups_of(minutes) else panic("it isn't one group")
+  found = grade(group).slowness
+  least = total_miss(group, found)
+
+  // Calling one set slower is the same as calling the rest faster.
+  for set in 0..(1 << testers) {
+    moved = List.filled_by(testers, at => found[at] + ((set >> at) & 1) * rounding)
+    expect total_miss(group, moved) >= least
+  }
+}
