@@ -62,11 +62,15 @@ A tester gets, in order of preference:
 2. a puzzle that someone else has solved, until they share three
 3. the puzzle that has been handed out least.
 
-A time is taken to be the puzzle's difficulty multiplied by the tester's slowness, and the two are
-separated by medians (median polish on the logarithms). The running order has one of its `groups`
-for each set of puzzles that a chain of testers connects. In a group, a puzzle's `minutes` is what
-the median tester would take, and a tester's `slowness` is how many times as long they take. Minutes
-in different groups can't be compared. Look at `solves` too: it takes three to outvote one odd time.
+A time is taken to be the puzzle's difficulty multiplied by the tester's slowness. The two are
+separated by medians: each is a median of its own times once the other is taken out, and together
+they miss the times by as little as any could (in logarithms, added up).
+
+The running order has one of its `groups` for each set of puzzles that a chain of testers connects.
+In a group, a puzzle's `minutes` is what the median tester would take, and a tester's `slowness` is
+how many times as long they take. Minutes in different groups can't be compared. Look at `solves`
+too. To outvote one odd time, two more chains have to lead separately from that tester to that
+puzzle, so the puzzle needs at least three solves, and the tester three shared puzzles.
 
 ## What's proved, and what's tested
 

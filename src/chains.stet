@@ -41,8 +41,7 @@ fn Group.admit(edit self, solver: Solver) -> Bool {
 
 // Splits the solvers into as few groups as their shared puzzles allow.
 //
-// A group starts from its busiest solver, and always takes next whoever shares most with it. So a
-// solver's pace can be measured against the earlier ones on as many puzzles as possible.
+// A group starts from its busiest solver, and always takes next whoever shares most with it.
 pub fn find_groups(solvers: [Solver]) -> List<Group> {
   claim are_apart(result)
   claim every solver in solvers { is_in_a_group(result, solver) }

@@ -1,7 +1,9 @@
 // Separates how slow each tester is from how hard each puzzle is.
 //
 // A time is taken to be the puzzle's difficulty multiplied by the tester's slowness. In logarithms
-// that's a sum, whose two parts are found by Tukey's median polish.
+// that's a sum. Its two parts are those that miss the times by the least in all, which makes each
+// of them a median of its own times, once the other is taken out.
+import ./best_fit { Gap }
 import ./chains { Group }
 import ./state { Minutes }
 
@@ -9,8 +11,8 @@ import ./state { Minutes }
 pub type Score = Int
 const score_scale = 1_000_000_000.0
 
-// Polishing usually settles in a few rounds, and after this many it only moves by a hair.
-const max_rounds = 20
+// This only affects how long grading takes.
+const polish_rounds = 3
 
 fn score_of(minutes: Minutes) -> Score {
   ((F64(minutes.units) / 100.0).ln() * score_scale).round().to_int()
@@ -47,9 +49,9 @@ pub fn grade(group: Group) -> Grades {
     time: score_of(minutes),
   }))
 
-  polished = polish(readings, first_guess(readings, ids.size), ids.size)
-  typical = median(polished)
-  slowness = polished.map(score => score - typical)
+  fitted = fit_slowness(readings, ids.size)
+  typical = median(fitted)
+  slowness = fitted.map(score => score - typical)
 
   var difficulty = Map<Text, Score>()
   for at, times in adjusted_times(readings, slowness, ids.size) {
@@ -61,39 +63,33 @@ pub fn grade(group: Group) -> Grades {
   Grades { difficulty, slowness }
 }
 
-// Follows the chain, measuring each solver against those before them. The polish can't simply start
-// from equal speeds: where testers share few of their puzzles, it would stay there.
-fn first_guess(readings: [List<Reading>], puzzle_count: Size) -> List<Score> {
-  var slowness = List<Score>(), difficulty: List<Score?> = List.filled(puzzle_count, none)
-  for own in readings {
-    gaps = own.filter_map(reading => reading.time - try difficulty[reading.puzzle])
-    guess = if slowness.is_empty() { 0 } else { median(gaps) }
-    slowness.push(guess)
+// The levels are each solver's speed and then each puzzle's difficulty, so a time is the gap
+// between two of them.
+fn fit_slowness(readings: [List<Reading>], puzzle_count: Size) -> List<Score> {
+  var gaps = List<Gap>()
+  for solver, own in readings {
     for reading in own {
-      if difficulty[reading.puzzle] is none { difficulty[reading.puzzle] = reading.time - guess }
+      gaps.push(Gap { from: solver, to: readings.size + reading.puzzle, rise: reading.time })
     }
   }
 
-  slowness
+  levels = best_fit.levels_for(gaps, guess_levels(readings, puzzle_count))
+  levels[..readings.size].map(speed => -speed)
 }
 
-fn polish(readings: [List<Reading>], take guess: List<Score>, puzzle_count: Size) -> List<Score> {
-  if readings.size == 1 { return guess }
-
-  var slowness = guess
-  for _ in 0..max_rounds {
-    // A puzzle that only one tester has solved fits any speed, so it says nothing about theirs.
-    difficulty: List<Score?> = adjusted_times(readings, slowness, puzzle_count)
-      .map(times => if times.size > 1 { median(times) } else { none })
-    next = readings.map(own => {
-      median(own.filter_map(reading => reading.time - try difficulty[reading.puzzle]))
+// This is Tukey's median polish. It's only a guess, since it moves one level at a time, and so gets
+// stuck where several testers and their puzzles have to move together.
+fn guess_levels(readings: [List<Reading>], puzzle_count: Size) -> List<Score> {
+  var slowness = List.filled(readings.size, 0), difficulty = List.filled(puzzle_count, 0)
+  for _ in 0..polish_rounds {
+    slowness = readings.map(own => {
+      median(own.map(reading => reading.time - difficulty[reading.puzzle]))
     })
 
-    if next == slowness { break }
-    slowness = next
+    difficulty = adjusted_times(readings, slowness, puzzle_count).map(times => median(times))
   }
 
-  slowness
+  slowness.map(score => -score) + difficulty
 }
 
 // Each puzzle's times, with each solver's slowness taken out.
