@@ -41,6 +41,16 @@ test "a newcomer repeats three solved puzzles, and then takes a fresh one" {
   }
 }
 
+test "two testers who work side by side are linked, though each grid was uploaded twice" {
+  var state = desk_with([1, 1, 2, 2, 3, 3, 4, 4], 2)
+  for _ in 0..4 {
+    held = List.filled_by(2, tester => hand_out(edit state, "{tester}"))
+    for tester, id in held { solve(edit state, "{tester}", id) }
+  }
+
+  expect group_count(state) == 1
+}
+
 type Few = Int where 0 <= it < 3
 type Ending = usual_answer | other_answer | wrong_answer | gives_up
 
