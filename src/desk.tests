@@ -119,3 +119,29 @@ test "if a solve could join a tester to another group, they're given such a puzz
     }
   }
 }
+
+// The tester solves the puzzle that they hold, or else claims one, if any is left.
+fn take_turn(edit state: State, tester_id: Str) {
+  if open_claim(state, tester_id) is some(held) {
+    solve(edit state, tester_id, held)
+  } else if not available_to(state, tester_id).is_empty() {
+    _ = hand_out(edit state, tester_id)
+  }
+}
+
+type ClueCount = Int where 1 <= it <= 8
+type Book = List<ClueCount> where 1 <= it.size <= 24
+
+// Equal counts are copies of one grid.
+test "testers who solve all that they're given end in one group, whatever the book and the timing" (
+  book: Book,
+  turns: List<OneOfFour>,
+) {
+  var state = desk_with(book, 4)
+  for tester in turns { take_turn(edit state, "{tester}") }
+  for _ in 0..2 * Set.of(book).size {
+    for tester in 0..4 { take_turn(edit state, "{tester}") }
+  }
+
+  expect group_count(state) == 1
+}
