@@ -60,7 +60,8 @@ Send an `idempotency-key` header to make a claim, an answer or an upload safe to
 A tester gets, in order of preference:
 1. a puzzle solved by testers with whom they can't yet be compared
 2. a puzzle that someone else has solved, until they share three
-3. the puzzle that has been handed out least.
+3. the puzzle that has been handed out least. But until they share three, they aren't given an
+   untried copy of a grid in place of a copy that someone has had.
 
 A time is taken to be the puzzle's difficulty multiplied by the tester's slowness. The two are
 separated by medians: each is a median of its own times once the other is taken out, and together

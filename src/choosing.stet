@@ -9,6 +9,7 @@ pub data Offer {
   handed_out: Int,        // how many testers have been given it, however that ended
   solves: Int,            // how many of them solved it
   is_in_own_group: Bool,  // a chain of testers already connects it to this one
+  is_spare_copy: Bool,    // nobody has had it, but someone has had a copy that's also on offer
 }
 
 // Solving this puzzle would join the tester to a group that they can't yet be compared with.
@@ -30,6 +31,12 @@ pub fn choose(offers: [Offer], shared_puzzles: Int) -> Offer? {
 // Lower comes first.
 fn priority(offer: Offer, shared_puzzles: Int) -> Int {
   if offer.joins_groups() { return 0 }
-  if offer.solves > 0 and shared_puzzles < wanted_shared_puzzles { return 1 }
+  if shared_puzzles < wanted_shared_puzzles {
+    if offer.solves > 0 { return 1 }
+
+    // A tester gets a grid only once, so this would cost them the copy that they could share.
+    if offer.is_spare_copy { return 3 }
+  }
+
   2
 }

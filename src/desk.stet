@@ -88,6 +88,8 @@ fn best_for(state: State, tester_id: Str, puzzle_ids: [Text]) -> Text? {
   so_far = results.gather(state)
   groups = chains.find_groups(so_far.solvers)
   own_group = groups.first_where(group => group.solvers.any(solver => solver.id == tester_id))
+  tried = puzzle_ids.filter(id => so_far.tally(id).handed_out() > 0)
+  tried_grids = Set.of(tried.map(id => state.puzzle(id).fingerprint))
   offers = puzzle_ids.map(puzzle_id => {
     tally = so_far.tally(puzzle_id)
     Offer {
@@ -95,6 +97,8 @@ fn best_for(state: State, tester_id: Str, puzzle_ids: [Text]) -> Text? {
       handed_out: tally.handed_out(),
       solves: tally.solves,
       is_in_own_group: own_group is some(group) and group.puzzles.has(puzzle_id),
+      is_spare_copy: tally.handed_out() == 0
+        and tried_grids.has(state.puzzle(puzzle_id).fingerprint),
     }
   })
 

@@ -4,7 +4,7 @@ import server/access_test { Customer }
 import server/request_search
 import server/scenarios { anonymous }
 import server/two_worlds
-import ./samples { loose_clues, other_solution, rows, solution }
+import ./samples { first_cells, loose_clues, other_solution, rows, solution }
 import ./scenes {
   add_puzzle, answer, claim_next, credentials, log_in, log_in_editor, new_tester, puzzle_json,
   with_server,
@@ -13,6 +13,10 @@ import ./scenes {
 // Each tester is a customer, who is kept apart from the others, and the editor is the staff.
 fn put_to_work(name: Str) -> Customer {
   editor = log_in_editor()
+
+  // Each tester brings three new grids, so that they end up holding one that's theirs alone.
+  uploaded = editor.get("/puzzles").int_at("puzzles.size")
+  for count in 3..6 { _ = add_puzzle(editor, first_cells(uploaded / 2 + count)) }
   for clues in ["1... .... .... ....", "12.. .... .... ....", loose_clues] {
     _ = add_puzzle(editor, clues)
   }
