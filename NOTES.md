@@ -2,8 +2,19 @@
 
 ## Open questions
 - Is a grid "the same" when its numbers are swapped (every 1 for a 2), or when one clue is added to
-  mend an ambiguous puzzle? The spec names only rotating and mirroring, so these count as new grids,
-  and a tester may get both.
+  mend an ambiguous puzzle, or when a row is also listed as a region? The spec names only rotating
+  and mirroring, so these count as new grids, and a tester may get both. So one puzzle's clues can
+  show most of another's solution. The desk could instead match puzzles by their solutions.
+- Is a grid ambiguous if the editor uploads it twice, with two different solutions? Each answer is
+  compared only with its own copy's solution, so both copies can be ranked with no mark. The desk
+  could instead refuse the second upload, or mark both.
+- Is a puzzle easy if exactly half of its testers fail? It's graded on the others' times alone, and
+  can come first. It could instead count as `mostly_unsolved`, but one slip against one solve would
+  then send a puzzle to the hard end.
+- Should the editor be able to strike out a mistyped time, or a dismissed tester's times? She can't,
+  and only other testers' times can outvote one.
+- Should a new editor's account shut out the old one? It doesn't, so whoever steals her password and
+  changes it can read the solutions for good.
 - May a tester work out whether their own valid answer was the editor's? They aren't told, but an
   ambiguous puzzle links nobody, so the puzzle that they get next can depend on it. This is allowed,
   since it shows them no solution but the one that they found.

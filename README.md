@@ -117,7 +117,9 @@ Only the editor changes puzzles and testers, and a tester has at most one puzzle
 
 ### Only tested
 - The grades. With steady testers the true difficulties are found, slowing one tester down moves no
-  puzzle against another, and a noisy book comes out close to its true order.
+  puzzle against another, and a noisy book comes out close to its true order. No other grades fit
+  the times better, and one odd time moves no puzzle where three chains connect everything.
+- That testers who solve everything they're given end in one group, even if the book has copies.
 - The rest of the running order: that a harder grade never shows as fewer minutes, ties, the order
   of the groups, their lists of testers, the titles, and why a puzzle is unranked.
 - That an upload saves the grid and the solution that were sent, and refuses a wrong solution.
