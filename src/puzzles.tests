@@ -1,4 +1,4 @@
-import server/scenarios { kill, start }
+import server/scenarios { TestClient, kill, start }
 import ./samples { boxes, loose_clues, rows, solution }
 import ./scenes {
   add_puzzle, answer, claim_next, log_in_editor, new_tester, puzzle_json, with_server,
@@ -69,5 +69,81 @@ test "a withdrawn puzzle goes to nobody new, and still counts as had" with scena
     again = add_puzzle(editor, loose_clues)
     expect ann.post("/claims", "").text_at("error") == "none_left"
     expect claim_next(bo) == again
+  })
+}
+
+// ## A grid that's uploaded more than once
+
+const two_way_clues = "1234 3412 .1.3 .3.1"
+const first_way = "1234 3412 2143 4321"
+const second_way = "1234 3412 4123 2341"
+const rotated_clues = "..31 3142 ..13 1324"
+
+fn upload_reply(editor: TestClient, clues: Str, solved: Str) -> scenarios.Reply {
+  reply = editor.post("/puzzles", puzzle_json(rows(clues), rows(solved)))
+  expect reply.status() == 201
+  reply
+}
+
+fn expect_mark(editor: TestClient, id: Str, puzzle_id: Str, tester: Str?, found: Rows) {
+  shown = editor.get("/puzzles/{id}")
+  expect shown.json_at("ambiguous") == "true"
+  expect shown.text_at("other_solution.puzzle") == puzzle_id
+  expect shown.json_at("other_solution.tester")
+    == (tester.map(name => json.quote(name)) else "null")
+  expect shown.json_at("other_solution.answer") == json.encode(found)
+}
+
+test "a grid that's uploaded with two solutions is ambiguous at once, and after a crash"
+    with scenarios {
+  with_server(() => {
+    editor = log_in_editor()
+    ann = new_tester(editor, "ann")
+    replies = [first_way, second_way].map(way => upload_reply(editor, two_way_clues, way))
+    expect replies.map(reply => reply.json_at("ambiguous")) == ["false", "true"]
+
+    ids = replies.map(reply => reply.text_at("id"))
+    for _ in 0..2 {
+      order = editor.get("/running-order")
+      for at, id in ids {
+        expect order.text_at("unranked.{at}.id") == id
+        expect order.text_at("unranked.{at}.reason") == "ambiguous"
+        expect_mark(editor, id, ids[0], none, rows(second_way))
+      }
+
+      refusal = ann.post("/claims", "")
+      expect refusal.status() == 409 and refusal.text_at("error") == "none_left"
+      kill()
+      start([])
+    }
+  })
+}
+
+test "a rotated upload is compared with a withdrawn one, and is shown that way up" with scenarios {
+  with_server(() => {
+    editor = log_in_editor()
+    (id, ann) = (add_puzzle(editor, two_way_clues, first_way), new_tester(editor, "ann"))
+    expect answer(ann, claim_next(ann), first_way).body == `{"valid":true}`
+    expect editor.delete("/puzzles/{id}").status() == 204
+
+    reply = upload_reply(editor, rotated_clues, "2431 3142 4213 1324")
+    expect reply.json_at("ambiguous") == "true"
+    expect_mark(editor, reply.text_at("id"), id, none, rows(second_way))
+  })
+}
+
+test "copies that agree aren't marked, and an upload leaves a tester's mark as it is"
+    with scenarios {
+  with_server(() => {
+    editor = log_in_editor()
+    for _ in 0..2 { _ = add_puzzle(editor, two_way_clues, first_way) }
+    _ = add_puzzle(editor, rotated_clues, "4231 3142 2413 1324")
+    expect editor.get("/puzzles").body.count(`"ambiguous":false`) == 3
+
+    ann = new_tester(editor, "ann")
+    held = claim_next(ann)
+    expect answer(ann, held, second_way).body == `{"valid":true}`
+    latest = add_puzzle(editor, two_way_clues, second_way)
+    expect_mark(editor, latest, held, "ann", rows(second_way))
   })
 }
