@@ -1,5 +1,6 @@
 import server/scenarios { TestClient, kill, start }
-import ./samples { boxes, loose_clues, rows, solution }
+import ./grid { Cell }
+import ./samples { boxes, loose_clues, mirrored, rotated, rows, solution }
 import ./scenes {
   add_puzzle, answer, claim_next, log_in_editor, new_tester, puzzle_json, with_server,
 }
@@ -145,5 +146,114 @@ test "copies that agree aren't marked, and an upload leaves a tester's mark as i
     expect answer(ann, held, second_way).body == `{"valid":true}`
     latest = add_puzzle(editor, two_way_clues, second_way)
     expect_mark(editor, latest, held, "ann", rows(second_way))
+  })
+}
+
+// A slow model of an upload. Each region is a picture of its own, so that it turns as the clues do.
+data Page { clues: Rows, regions: List<Rows>, solution: Rows }
+
+fn Page.redrawn(self, turn: fn(Rows) -> Rows) -> Page {
+  Page { clues: turn(@clues), regions: @regions.map(turn), solution: turn(@solution) }
+}
+
+fn Page.images(self) -> List<Page> {
+  var found = List<Page>(), page = copy self
+  for _ in 0..4 {
+    found.push(page)
+    found.push(page.redrawn(mirrored))
+    page = page.redrawn(rotated)
+  }
+
+  found
+}
+
+// This page's solution, turned in each way that makes its grid the same as the other's.
+fn Page.solutions_over(self, other: Page) -> List<Rows> {
+  @images()
+    .filter(image => image.clues == other.clues and Set.of(image.regions) == Set.of(other.regions))
+    .map(image => image.solution)
+}
+
+fn Page.to_json(self) -> Text {
+  cells: List<Cell> = List.filled_by(16, i => (i / 4, i % 4))
+  json.object()
+    .put("title", "A puzzle")
+    .put("clues", @clues)
+    .put("regions", @regions.map(picture => cells.filter(cell => picture[cell.0][cell.1] == 1)))
+    .put("solution", @solution)
+    .finish()
+}
+
+// `half_turn` lines up with itself in two ways, and only its first solution looks the same in both.
+// `corner` also does, but `corner_and_box` has a region that only lines up in one.
+table Sample     | clues: Str            | box_count: Size | other_way: Str {
+  two_way        | two_way_clues         | 4               | second_way
+  no_boxes       | two_way_clues         | 0               | second_way
+  half_turn      | "12.. .... .... ..21" | 4               | "1243 3412 2134 4321"
+  corner         | "1... .... .... ...." | 4               | second_way
+  corner_and_box | "1... .... .... ...." | 1               | second_way
+}
+
+type Turn = Int where 0 <= it < 8
+data Sent { sample: Sample, is_other_way: Bool, turn: Turn, is_withdrawn: Bool }
+
+fn Sent.page(self) -> Page {
+  pictures = [
+    "..11 ..11 .... ....",
+    "11.. 11.. .... ....",
+    ".... .... 11.. 11..",
+    ".... .... ..11 ..11",
+  ]
+  upright = Page {
+    clues: rows(@sample.clues),
+    regions: pictures[..@sample.box_count].map(picture => rows(picture)),
+    solution: rows(if @is_other_way { @sample.other_way } else { first_way }),
+  }
+
+  upright.images()[@turn]
+}
+
+// A mark names an upload by its position, and may show any of `answers`.
+data ModelMark { at: Size, answers: List<Rows> }
+
+// The first upload of this grid to disagree with an earlier one decides the mark.
+fn model_mark(pages: [Page], wanted: Page) -> ModelMark? {
+  for later, page in pages {
+    if page.solutions_over(wanted).is_empty() { continue }
+    for at, earlier in pages[..later] {
+      answers = page.solutions_over(earlier).filter(turned => turned != earlier.solution)
+      if not answers.is_empty() { return ModelMark { at, answers } }
+    }
+  }
+
+  none
+}
+
+type Uploads = List<Sent> where it.size <= 12
+
+test "uploads mark a grid exactly when two of them disagree, however they're lined up" (
+  uploads: Uploads,
+) with scenarios {
+  with_server(() => {
+    editor = log_in_editor()
+    pages = uploads.map(sent => sent.page())
+    var ids = List<Text>()
+    for at, page in pages {
+      reply = editor.post("/puzzles", page.to_json())
+      expect reply.json_at("ambiguous") == "{model_mark(pages[..at + 1], page) is not none}"
+      ids.push(reply.text_at("id"))
+      if uploads[at].is_withdrawn { expect editor.delete("/puzzles/{ids[at]}").status() == 204 }
+    }
+
+    for at, page in pages {
+      shown = editor.get("/puzzles/{ids[at]}")
+      if model_mark(pages, page) is some(mark) {
+        found = json.decode<Rows>(shown.json_at("other_solution.answer"))
+        expect mark.answers.has(found)
+        expect_mark(editor, ids[at], ids[mark.at], none, found)
+      } else {
+        expect shown.json_at("ambiguous") == "false" and shown.json_at("other_solution") == "null"
+      }
+    }
   })
 }
