@@ -5,9 +5,6 @@
   mend an ambiguous puzzle, or when a row is also listed as a region? The spec names only rotating
   and mirroring, so these count as new grids, and a tester may get both. So one puzzle's clues can
   show most of another's solution. The desk could instead match puzzles by their solutions.
-- Is a grid ambiguous if the editor uploads it twice, with two different solutions? Each answer is
-  compared only with its own copy's solution, so both copies can be ranked with no mark. The desk
-  could instead refuse the second upload, or mark both.
 - Is a puzzle easy if exactly half of its testers fail? It's graded on the others' times alone, and
   can come first. It could instead count as `mostly_unsolved`, but one slip against one solve would
   then send a puzzle to the hard end.
@@ -26,8 +23,9 @@
 2. A tester never gets the same grid twice, even rotated or mirrored.
 3. An answer is accepted exactly when it keeps the clues, and every row, column and marked region
    holds every number once.
-4. A valid answer that differs from the editor's marks the puzzle as ambiguous, for good, and
-   nothing else does.
+4. A grid is marked ambiguous, for good, by a valid answer that differs from the editor's, or by an
+   upload whose solution differs from an earlier copy's once the grids are lined up. Nothing else
+   marks one, so a mark always means that the desk has been given two different valid solutions.
 5. Puzzles are ranked together only when a chain of shared testers connects them.
 6. A puzzle doesn't look easy just because a fast tester got it, or hard because a slow one did.
 7. A result that the desk has accepted is never lost, changed or counted twice.
@@ -42,6 +40,8 @@
   for other solutions itself.
 - A rotated or mirrored copy may be uploaded, and is graded separately. Copies match in both clues
   and regions. If one is found ambiguous, they all are, including any uploaded later.
+- A symmetrical grid lines up with its copy in several ways, and any that leaves the solutions
+  different counts. So the same solution sent twice marks it, unless that's just as symmetrical.
 - A tester holds one puzzle at a time, with no deadline, and isn't shown its title. Several testers
   may hold the same puzzle.
 - A tester gets one answer for each puzzle, right or wrong. Only an answer of the wrong shape, or

@@ -55,6 +55,17 @@ up to 100, lists its cells as `[row, column]`, counted from 0. Regions may overl
 
 Send an `idempotency-key` header to make a claim, an answer or an upload safe to repeat.
 
+## A grid that's uploaded again
+
+An upload is compared with each earlier upload of its grid, whether that's as it is, rotated or
+mirrored, and withdrawn or not. If the solutions differ once the grids are lined up, it's still
+accepted, but every copy is marked, and the reply has `ambiguous` true. In `other_solution`, `puzzle`
+is then the earliest upload that differs, `answer` is the new solution turned that way up, and
+`tester` is null. A mark that's already there stays as it is.
+
+Copies that an earlier release saved with different solutions stay unmarked, until the grid is
+uploaded again or a tester's answer differs from their own copy's. To check one, upload it again.
+
 ## How it chooses and grades
 
 A tester gets, in order of preference:
@@ -86,7 +97,9 @@ that of data that was edited by other means.
   holds the puzzle, and that verdict is what's recorded. No other code can record a solve, and no
   route changes or removes a returned result, a grid or a solution.
 - **Ambiguity.** An answer marks a puzzle exactly when it's valid and differs from the editor's. No
-  route removes a mark.
+  route removes or changes a mark. Every stored solution solves its grid, and every mark holds a
+  different solution of that grid. For an upload's mark, that's because the turned solution is
+  checked on every call. Which uploads disagree is only tested.
 - **No grid twice.** A tester is never given a grid that they've had, even rotated or mirrored, or
   with its regions listed in another order. A withdrawn or ambiguous puzzle goes to nobody new, and
   no route undoes a withdrawal. A tester who holds no puzzle is refused only if each of the others
@@ -122,12 +135,15 @@ Only the editor changes puzzles and testers, and a tester has at most one puzzle
 - That testers who solve everything they're given end in one group, even if the book has copies.
 - The rest of the running order: that a harder grade never shows as fewer minutes, ties, the order
   of the groups, their lists of testers, the titles, and why a puzzle is unranked.
-- That an upload saves the grid and the solution that were sent, and refuses a wrong solution.
+- That an upload saves the grid and the solution that were sent.
+- That uploads mark a grid exactly when two of them disagree, and what the mark then shows, against
+  a model.
 - That over several requests a tester gets the same replies whichever solution the editor gave, and
-  whichever other one another tester found. How long a reply takes isn't compared.
+  whichever other one another tester found, so long as the same grids are marked. How long a reply takes isn't compared.
 - Who may call each route, and that an ended session may call none. Also requests that race, and
   that accepted answers survive crashes, power failures and a full disk.
 
 Each claim looks at every attempt so far. With 1,000 puzzles, 48 testers and 12,000 attempts, the
 slowest request took 0.2 s while 12 testers called at once. The desk isn't built for hundreds of
-thousands of attempts.
+thousands of attempts. An upload looks at every earlier copy of its grid, and takes about 0.1 s with
+1,000 copies of the largest.

@@ -5,7 +5,8 @@ import server/http { Created, Reply, Request, Response }
 import server/verbs { Verbs }
 import ./access { Editor }
 import ./grid { Grid, Region, Rows }
-import ./state { database, Minutes, Puzzle, State, Title }
+import ./state { Ambiguity, database, Minutes, Puzzle, State, Title }
+import ./symmetry
 
 pub fn add_routes(edit router: http.Router<Text>) {
   router.write("POST /puzzles", upload)
@@ -29,10 +30,44 @@ fn upload(editor: Editor, request: Request, new: Upload) -> Response {
 
   database.write(request, editor, (state, tx) => {
     (id, puzzle) = (tx.new_id(), Puzzle(new.title, new_grid))
+    mark_if_it_disagrees(edit state, puzzle, new.solution)
     state.puzzles.insert(id, puzzle)
     state.solutions.insert(id, access.for_editor_only(new.solution))
     Created(summary(state, id, puzzle)).respond()
   })
+}
+
+// Marks a new puzzle's grid as ambiguous if an earlier copy of it has a different solution.
+fn mark_if_it_disagrees(edit state: State, puzzle: Puzzle, solution: Rows) {
+  if state.is_ambiguous(puzzle) { return }
+  (puzzle_id, answer) = first_disagreement(state, puzzle, solution) else return
+  mark = Ambiguity { puzzle_id, tester_id: none, answer: access.for_editor_only(answer) }
+  state.ambiguities.insert(puzzle.fingerprint, mark)
+}
+
+// The id of the earliest copy that has a different solution, and `solution` turned that way up.
+fn first_disagreement(state: State, puzzle: Puzzle, solution: Rows) -> (Text, Rows)? {
+  claim if result is some((id, answer)) {
+    state.puzzles.row(id) is some(earlier)
+      and earlier.fingerprint == puzzle.fingerprint
+      and grid.solves(earlier.grid, answer)
+      and state.solutions.row(id) is some(stored)
+      and stored != access.for_editor_only(answer)
+  }
+
+  views = symmetry.SolvedViews(puzzle.grid, solution)
+  for row in state.puzzles.all_with_key(it => it.fingerprint, puzzle.fingerprint) {
+    (id, earlier) = (row.key(), row.value())
+    for answer in views.lined_up_with(earlier.grid) {
+      if access.for_editor_only(answer) == state.solution_of(id) { continue }
+
+      // A mark is for good, so don't take the turning on trust.
+      if not earlier.grid.is_solved_by(answer) { panic("a solution turns with its grid") }
+      return (id, answer)
+    }
+  }
+
+  none
 }
 
 fn summary(state: State, id: Str, puzzle: Puzzle) -> Summary {
@@ -72,8 +107,10 @@ fn attempts_at(state: State, puzzle_id: Str) -> List<Attempt> {
   })
 }
 
-// `puzzle` is the copy of the grid that the tester had, which says which way up `answer` is.
-data OtherSolution is Json { puzzle: Text, tester: Text, answer: Rows }
+// `puzzle` is the copy of the grid that the tester had, which says which way up `answer` is. If
+// there's no tester, it's the copy that a later upload disagreed with.
+data OtherSolution { puzzle: Text, tester: Text?, answer: Rows }
+OtherSolution is Json { writes_null = true }
 
 data Details {
   id: Text,
@@ -102,7 +139,7 @@ fn show(editor: Editor, request: Request, id: Str) -> Details {
       solution: access.show_to_editor(editor, state.solution_of(id)),
       other_solution: state.ambiguities.get(puzzle.fingerprint).map(mark => OtherSolution {
         puzzle: mark.puzzle_id,
-        tester: state.tester(mark.tester_id).name,
+        tester: mark.tester_id.map(tester_id => state.tester(tester_id).name),
         answer: access.show_to_editor(editor, mark.answer),
       }),
       attempts: attempts_at(state, id),

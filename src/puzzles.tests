@@ -1,6 +1,7 @@
+import tasks
 import server/scenarios { TestClient, kill, start }
 import ./grid { Cell }
-import ./samples { boxes, loose_clues, mirrored, rotated, rows, solution }
+import ./samples { boxed, boxes, loose_clues, mirrored, rotated, rows, solution }
 import ./scenes {
   add_puzzle, answer, claim_next, log_in_editor, new_tester, puzzle_json, with_server,
 }
@@ -147,6 +148,45 @@ test "copies that agree aren't marked, and an upload leaves a tester's mark as i
     latest = add_puzzle(editor, two_way_clues, second_way)
     expect_mark(editor, latest, held, "ann", rows(second_way))
   })
+}
+
+test "of two solutions that are uploaded at once, the later one marks the grid" with scenarios {
+  with_server(() => {
+    (editor, ways) = (log_in_editor(), [first_way, second_way])
+    replies = simulate(
+      only: [],
+      () => tasks.map_index(2, i => upload_reply(editor, two_way_clues, ways[i])),
+    )
+    expect replies.map(reply => reply.json_at("ambiguous")).sorted() == ["false", "true"]
+
+    later = if replies[0].json_at("ambiguous") == "true" { 0 } else { 1 }
+    earlier_id = replies[1 - later].text_at("id")
+    expect_mark(editor, earlier_id, earlier_id, none, rows(ways[later]))
+  })
+}
+
+test "the same solution sent twice marks a grid that lines up with itself another way"
+    with scenarios {
+  with_server(() => {
+    editor = log_in_editor()
+    first = upload_reply(editor, "1... .... .... ....", first_way)
+    expect first.json_at("ambiguous") == "false"
+    second = add_puzzle(editor, "1... .... .... ....", first_way)
+    expect_mark(editor, second, first.text_at("id"), none, rows("1324 2413 3142 4231"))
+  })
+}
+
+// Earlier releases saved such pairs with no mark.
+test "among saved copies that already disagree, the earliest that differs is named" {
+  var state = State()
+  puzzle = Puzzle("A puzzle", boxed(two_way_clues))
+  for at, way in [first_way, second_way, second_way] {
+    state.puzzles.put("{at}", puzzle)
+    state.solutions.put("{at}", access.for_editor_only(rows(way)))
+  }
+
+  expect first_disagreement(state, puzzle, rows(first_way)) == some(("1", rows(first_way)))
+  expect first_disagreement(state, puzzle, rows(second_way)) == some(("0", rows(second_way)))
 }
 
 // A slow model of an upload. Each region is a picture of its own, so that it turns as the clues do.

@@ -2,6 +2,7 @@
 import server/private_rows { Private }
 import server/saved_state { Tx }
 import server/store
+import ./access
 import ./grid { Grid, Rows }
 import ./symmetry { Fingerprint }
 
@@ -15,6 +16,12 @@ pub data Puzzle { title: Title, grid: Grid, fingerprint: Fingerprint, is_withdra
 
 pub fn Puzzle.new(take title: Title, take grid: Grid) -> Puzzle {
   Puzzle { title, fingerprint: symmetry.fingerprint_of(grid), grid }
+}
+
+pub data PuzzleIndexes { fingerprint: store.Index<Fingerprint> }
+
+pub PuzzleIndexes is store.Indexes<Text, Puzzle> {
+  fn add_keys(edit self, _id: Text, puzzle: Puzzle) { @fingerprint.add(puzzle.fingerprint) }
 }
 
 pub type Minutes = Decimal(2) where 0.01 <= it <= 100_000, "has to be from 0.01 to 100000"
@@ -37,12 +44,14 @@ pub AssignmentIndexes is store.Indexes<AssignmentKey, Assignment> {
 }
 
 // The first valid answer that differed from the editor's. It's kept under the grid's fingerprint,
-// since it shows that every rotated or mirrored copy is ambiguous too.
-pub data Ambiguity { puzzle_id: Text, tester_id: Text, answer: Private<Rows> }
+// since it shows that every rotated or mirrored copy is ambiguous too. It has no tester if it came
+// with a later upload of the grid, and is then turned the same way up as `puzzle_id`.
+pub data Ambiguity { puzzle_id: Text, tester_id: Text?, answer: Private<Rows> }
 
 pub type State {
   pub testers: store.Table<Text, Tester> = store.Table(),  // by account id
-  pub puzzles: store.Table<Text, Puzzle> = store.Table(),  // by id, which is in order of upload
+  // by id, which is in order of upload
+  pub puzzles: store.Table<Text, Puzzle, store.InMemory, PuzzleIndexes> = store.Table(),
   pub solutions: store.Table<Text, Private<Rows>> = store.Table(),  // by puzzle id
   pub readonly assignments: store.Table<AssignmentKey, Assignment, store.InMemory, AssignmentIndexes> =
     store.Table(),
@@ -69,6 +78,12 @@ pub fn State.solution_of(self, puzzle_id: Str) -> Private<Rows> {
 }
 
 pub fn State.is_ambiguous(self, puzzle: Puzzle) -> Bool { @ambiguities.has(puzzle.fingerprint) }
+
+fn State.has_new_copy(self, before: State, fingerprint: Fingerprint) -> Bool {
+  not @puzzles.all_changes(before.puzzles, (_, was, now) => {
+    was is not none or now?.fingerprint != fingerprint
+  })
+}
 
 // This is the only way to change that table, and main.stet lists who may call it.
 pub fn State.save_assignment(edit self, key: AssignmentKey, take assignment: Assignment) {
@@ -99,6 +114,29 @@ pub spec fn State.has_own_keys(self) -> Bool {
 }
 
 pub proof fn a_new_desk_is_consistent() { claim State {}.is_consistent() }
+
+// A new desk has no false mark, and `State.rules` proves that no change makes one.
+spec fn State.has_true_marks(self) -> Bool {
+  (every id: Text {
+    if @solutions.row(id) is some(solution) { @is_solution_of(id, solution) }
+  })
+    and every fingerprint: Fingerprint {
+      if @ambiguities.row(fingerprint) is some(mark) {
+        @puzzles.row(mark.puzzle_id)?.fingerprint == fingerprint
+          and @is_solution_of(mark.puzzle_id, mark.answer)
+          and @solutions.row(mark.puzzle_id) is some(solution)
+          and solution != mark.answer
+      }
+    }
+}
+
+spec fn State.is_solution_of(self, puzzle_id: Str, stored: Private<Rows>) -> Bool {
+  @puzzles.row(puzzle_id) is some(puzzle) and any rows: Rows {
+    stored == access.for_editor_only(rows) and grid.solves(puzzle.grid, rows)
+  }
+}
+
+pub proof fn a_new_desk_has_true_marks() { claim State {}.has_true_marks() }
 
 // The grid of the puzzle that's recorded under this key.
 pub spec fn State.grid_given(self, key: AssignmentKey) -> Grid? {
@@ -205,16 +243,24 @@ pub State is saved_state.Stored {
     proved require kept_marks_are_final
 
     marks_have_proof = ambiguities.all_changes(before.ambiguities, (fingerprint, _, now) => {
-      now is some(mark)
-        and mark.tester_id == tx.user_id
-        and assignments.get((tx.user_id, fingerprint)) is some(attempt)
-        and attempt.puzzle_id == mark.puzzle_id
-        and attempt.outcome is :solved(_)
-        and solutions.get(mark.puzzle_id) != some(mark.answer)
+      mark = now else return false
+      has_source = if mark.tester_id is some(tester_id) {
+        tester_id == tx.user_id
+          and assignments.get((tx.user_id, fingerprint)) is some(attempt)
+          and attempt.puzzle_id == mark.puzzle_id
+          and attempt.outcome is :solved(_)
+      } else {
+        before.puzzles.get(mark.puzzle_id)?.fingerprint == fingerprint
+          and after.has_new_copy(before, fingerprint)
+      }
+
+      has_source and solutions.get(mark.puzzle_id) != some(mark.answer)
     })
 
-    kept_marks_have_proof =
-      tx.keeps_rule("only a valid answer that differs marks a puzzle", marks_have_proof)
+    kept_marks_have_proof = tx.keeps_rule(
+      "only a valid answer or an upload that differs marks a puzzle",
+      marks_have_proof,
+    )
     proved require kept_marks_have_proof
 
     // Together with the table's key, this keeps a tester from getting a grid twice.
@@ -235,6 +281,7 @@ pub State is saved_state.Stored {
     // Only the tests of these rules skip the proof: package.stet lets no route do so.
     if not tx.skips_proof {
       proved require if before.is_consistent() { after.is_consistent() }
+      proved require if before.has_true_marks() { after.has_true_marks() }
     }
   }
 }

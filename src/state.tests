@@ -34,7 +34,7 @@ fn assign(edit state: State, tester_id: Str, puzzle_id: Str, outcome: Outcome = 
   state.assignments.put(key_for(state, tester_id, puzzle_id), Assignment { puzzle_id, outcome })
 }
 
-fn mark(edit state: State, puzzle_id: Str, answer: Str, tester_id: Str = "ann") {
+fn mark(edit state: State, puzzle_id: Str, answer: Str, tester_id: Str? = "ann") {
   found = Ambiguity { puzzle_id, tester_id, answer: access.for_editor_only(rows(answer)) }
   state.ambiguities.put(state.puzzle(puzzle_id).fingerprint, found)
 }
@@ -132,6 +132,21 @@ test "only a valid answer that differs marks a puzzle" {
     assign(edit state, "ann", "p1", :solved(9))
     mark(edit state, "p1", other_solution, "cy")
   })
+}
+
+// Returns whether the editor may upload these clues, and mark a puzzle with no tester's name.
+fn may_mark_on_upload(clues: Str, puzzle_id: Str, answer: Str) -> Bool {
+  is_allowed("edith", state => {
+    add_puzzle(edit state, "new", clues)
+    mark(edit state, puzzle_id, answer, none)
+  })
+}
+
+test "without a tester, only an upload that differs from an earlier copy marks a puzzle" {
+  expect may_mark_on_upload(loose_clues, "p1", other_solution)
+  expect not may_mark_on_upload(loose_clues, "p1", solution)
+  expect not may_mark_on_upload(other_clues, each("p1", "new"), other_solution)
+  expect not is_allowed(each("edith", "ann"), state => mark(edit state, "p1", other_solution, none))
 }
 
 test "an ambiguous puzzle stays ambiguous" {

@@ -3,7 +3,7 @@ part proofs/symmetry
 
 import bytes { Bytes }
 import sha256
-import ./grid { blank, Cell, Grid, Region, Rows }
+import ./grid { blank, Cell, Grid, is_square, max_side, Region, Rows }
 
 // Two grids have the same fingerprint when one is a rotation or a mirror image of the other, in
 // both its clues and its regions.
@@ -18,6 +18,22 @@ pub fn fingerprint_of(grid: Grid) -> Fingerprint {
   // A grid and its images all have the same eight views, and so the same least one.
   views = Orientation.all.map(orientation => bytes.encode(view(grid, orientation)))
   sha256.sha256(views.min() else panic("there are eight views"))
+}
+
+// A grid and a solution of it, turned together in each of the eight ways.
+pub type SolvedViews { views: List<(View, Rows)> }
+
+pub fn SolvedViews.new(grid: Grid, solution: Rows) -> SolvedViews {
+  SolvedViews {
+    views: Orientation.all.map(turn => (view(grid, turn), moved_numbers(solution, turn))),
+  }
+}
+
+// The solution, turned in each way that makes its grid look like `target`. A symmetrical grid has
+// several, and if it needs no turning, that way is first.
+pub fn SolvedViews.lined_up_with(self, target: Grid) -> List<Rows> {
+  wanted = view(target, :upright)
+  @views.filter_map(((shown, solution)) => if shown == wanted { solution } else { none })
 }
 
 // ## What it means to be the same grid, as the spec gives it
@@ -107,30 +123,31 @@ data View is Bytes { clues: Rows, regions: List<Region> }
 fn view(grid: Grid, orientation: Orientation) -> View {
   claim is_view(result, grid, orientation)
 
-  View { clues: moved_clues(grid, orientation), regions: moved_regions(grid, orientation) }
+  View { clues: moved_numbers(grid.clues, orientation), regions: moved_regions(grid, orientation) }
 }
 
-fn moved_clues(grid: Grid, orientation: Orientation) -> Rows {
-  claim has_moved_clues(result, grid, orientation)
+fn moved_numbers(numbers: Rows, orientation: Orientation) -> Rows {
+  require numbers.size <= max_side and is_square(numbers, numbers.size)
+  claim has_moved_numbers(result, numbers, orientation)
 
-  side = grid.side()
-  var clues = List.filled(side, List.filled(side, blank))
+  side = numbers.size
+  var moved = List.filled(side, List.filled(side, blank))
   for row in 0..side {
     for column in 0..side {
       invariant every r in 0..=row {
         every c in 0..side {
           if r < row or c < column {
-            clue_at(clues, lands(orientation, (r, c), side)) == grid.clues[r][c]
+            clue_at(moved, lands(orientation, (r, c), side)) == numbers[r][c]
           }
         }
       }
 
       (new_row, new_column) = orientation.move((row, column), side)
-      clues[new_row][new_column] = grid.clues[row][column]
+      moved[new_row][new_column] = numbers[row][column]
     }
   }
 
-  clues
+  moved
 }
 
 fn moved_regions(grid: Grid, orientation: Orientation) -> List<Region> {

@@ -90,12 +90,17 @@ def grade_a_book(editor, rng):
     call(editor, "GET", "/testers")
 
 
-def solve_the_largest(editor, rng):
+def make_largest(rng):
     puzzle = make_puzzle(rng, 5)
     puzzle["title"] = "é" * 200
     where = lambda n: [(r, row.index(n)) for r, row in enumerate(puzzle["solution"])]
     places = [where(n) for n in range(1, 26)]
     puzzle["regions"] += [[rng.choice(cells) for cells in places] for _ in range(75)]
+    return puzzle
+
+
+def solve_the_largest(editor, rng):
+    puzzle = make_largest(rng)
     id = call(editor, "POST", "/puzzles", puzzle, indent=4)["id"]
 
     tester = add_tester(editor, "last")
@@ -104,6 +109,22 @@ def solve_the_largest(editor, rng):
     assert call(tester, "POST", f"/claims/{id}/answer", sent) == {"valid": True}
     assert len(call(editor, "GET", f"/puzzles/{id}")["regions"]) == 100
     call(editor, "DELETE", f"/puzzles/{id}")
+
+
+def upload_the_largest_two_ways(editor, rng):
+    puzzle = make_largest(rng)
+    puzzle["clues"] = [[0] * 25] * 25
+    copies = [call(editor, "POST", "/puzzles", puzzle) for _ in range(50)]
+    assert not any(copy["ambiguous"] for copy in copies)
+
+    other = [[26 - n for n in row] for row in puzzle["solution"]]
+    mirrored = {
+        "regions": [[(row, 24 - column) for row, column in cells] for cells in puzzle["regions"]],
+        "solution": [row[::-1] for row in other],
+    }
+    id = call(editor, "POST", "/puzzles", puzzle | mirrored)["id"]
+    mark = {"puzzle": copies[0]["id"], "tester": None, "answer": other}
+    assert call(editor, "GET", f"/puzzles/{id}")["other_solution"] == mark
 
 
 def main():
@@ -115,6 +136,7 @@ def main():
         editor, rng = log_in("edith"), random.Random(1)
         solve_the_largest(editor, rng)
         grade_a_book(editor, rng)
+        upload_the_largest_two_ways(editor, rng)
         for route, seconds in slowest.items():
             print(f"slowest {route}: {seconds * 1000:.0f} ms")
     finally:

@@ -15,11 +15,11 @@ spec fn is_page(clues: Rows, side: Int) -> Bool {
   clues.size == side and every row in clues { row.size == side }
 }
 
-spec fn has_moved_clues(clues: Rows, grid: Grid, orientation: Orientation) -> Bool {
-  side = grid.clues.size
-  is_page(clues, side) and every r in 0..side {
+spec fn has_moved_numbers(moved: Rows, numbers: Rows, orientation: Orientation) -> Bool {
+  side = numbers.size
+  is_page(numbers, side) and is_page(moved, side) and every r in 0..side {
     every c in 0..side {
-      clue_at(clues, lands(orientation, (r, c), side)) == grid.clues[r][c]
+      clue_at(moved, lands(orientation, (r, c), side)) == numbers[r][c]
     }
   }
 }
@@ -51,7 +51,7 @@ spec fn has_moved_regions(regions: [Region], grid: Grid, orientation: Orientatio
 }
 
 spec fn is_view(shown: View, grid: Grid, orientation: Orientation) -> Bool {
-  has_moved_clues(shown.clues, grid, orientation)
+  has_moved_numbers(shown.clues, grid.clues, orientation)
     and has_moved_regions(shown.regions, grid, orientation)
 }
 
@@ -107,7 +107,7 @@ proof fn same_clues(
   of_b: Rows,
 ) {
   require is_image(a, b, mirrors, turns), adds_up(mirrors, turns, second, whole)
-  require has_moved_clues(of_a, a, whole), has_moved_clues(of_b, b, second)
+  require has_moved_numbers(of_a, a.clues, whole), has_moved_numbers(of_b, b.clues, second)
   claim of_a == of_b
 
   spec side = a.clues.size
