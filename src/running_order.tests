@@ -71,6 +71,33 @@ test "a puzzle that most testers failed goes last, however quick its one solve w
   expect orders(state_after(one_each + [("cy", "a", :wrong(2))])) == ["ba"]
 }
 
+// Every tester solves "b" in 10 minutes. The first few fail at "a", and the rest take 5.
+fn after_some_fail(failures: Size, testers: Size, failure: Outcome) -> State {
+  var attempts = List<(Str, Str, Outcome)>()
+  for at, name in ["ann", "bo", "cy", "di", "ed", "flo"][..testers] {
+    attempts.push((name, "a", if at < failures { failure } else { :solved(5) }))
+    attempts.push((name, "b", :solved(10)))
+  }
+
+  state_after(attempts)
+}
+
+test "a puzzle that half of its testers failed goes last, and keeps its minutes" {
+  (failures, testers) = each((3, 6), (2, 4))
+  state = after_some_fail(failures, testers, each(:gave_up, :wrong(5)))
+  expect orders(state) == ["ba"]
+  puzzles = propose(state).groups[0].puzzles
+  expect puzzles.map(puzzle => puzzle.mostly_unsolved) == [false, true]
+  expect puzzles[1].minutes == some(5)
+}
+
+test "one failure against one solve isn't enough, and nor are two against three" {
+  (failures, testers) = each((1, 2), (2, 5))
+  state = after_some_fail(failures, testers, :gave_up)
+  expect orders(state) == ["ab"]
+  expect propose(state).groups[0].puzzles.all(puzzle => not puzzle.mostly_unsolved)
+}
+
 test "puzzles that tie stay in order of upload" {
   expect orders(state_after([
     ("ann", "c", :solved(5)),
