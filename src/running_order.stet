@@ -65,6 +65,19 @@ fn propose(state: State) -> RunningOrder {
     }
   }
 
+  // A puzzle that beat at least two testers, and half of them, never precedes one that beat none.
+  claim if state.has_own_keys() {
+    every group in result.groups {
+      every later in 0..group.puzzles.size {
+        every earlier in 0..later {
+          if beat_half(state, group.puzzles[earlier].id) {
+            failure_count(state, group.puzzles[later].id) > 0
+          }
+        }
+      }
+    }
+  }
+
   // Split the puzzles in two in any way that no tester's stored solves cross. Then no order has
   // puzzles from both sides, which is to say that a chain connects all of an order's puzzles.
   claim every side: Set<Text> {
@@ -257,6 +270,10 @@ spec fn is_harder(a: Ranked, b: Ranked) -> Bool {
   } else {
     a.mostly_unsolved
   }
+}
+
+spec fn beat_half(state: State, id: Str) -> Bool {
+  failure_count(state, id) >= 2 and solve_count(state, id) <= failure_count(state, id)
 }
 
 spec fn has_true_counts(state: State, puzzle: Ranked) -> Bool {
