@@ -5,9 +5,6 @@
   mend an ambiguous puzzle, or when a row is also listed as a region? The spec names only rotating
   and mirroring, so these count as new grids, and a tester may get both. So one puzzle's clues can
   show most of another's solution. The desk could instead match puzzles by their solutions.
-- Is a puzzle easy if exactly half of its testers fail? It's graded on the others' times alone, and
-  can come first. It could instead count as `mostly_unsolved`, but one slip against one solve would
-  then send a puzzle to the hard end.
 - Should the editor be able to strike out a mistyped time, or a dismissed tester's times? She can't,
   and only other testers' times can outvote one.
 - Should a new editor's account shut out the old one? It doesn't, so whoever steals her password and
@@ -31,6 +28,8 @@
 7. A result that the desk has accepted is never lost, changed or counted twice.
 8. Each order runs from gentle to hard, and every puzzle that isn't withdrawn is in the running
    order exactly once, ranked or unranked.
+9. A puzzle that at least two testers failed, and no more solved than failed, never comes before a
+   puzzle of its group that nobody failed.
 
 ## Other rules
 - There is one desk, and only the editor creates accounts, since someone with two could get a grid
@@ -47,8 +46,9 @@
 - A tester gets one answer for each puzzle, right or wrong. Only an answer of the wrong shape, or
   with bad minutes, may be sent again. They aren't told whether a valid answer was the editor's.
 - Only a valid answer gives a time or links testers. Wrong answers and give-ups count as `failures`.
-- A puzzle with more failures than solves is `mostly_unsolved`, and goes at the hard end of its
-  group whatever its minutes. One with no solves is `unranked`.
+- A puzzle with at least two failures, and at least as many failures as solves, is
+  `mostly_unsolved`. It goes at the hard end of its group whatever its minutes, which still come from
+  its solves. One with no solves is `unranked`.
 - An ambiguous puzzle is no longer handed out, is `unranked`, and its times aren't used.
 - A withdrawn puzzle is no longer handed out and isn't in the running order. Its times still measure
   and link its testers, and so do a dismissed tester's. Neither step can be undone.

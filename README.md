@@ -109,8 +109,10 @@ that of data that was edited by other means.
   connects them. Each link is a stored, valid solve of a puzzle that isn't ambiguous.
 - **The order.** Each puzzle that isn't withdrawn is in it exactly once: ranked if it's been solved
   and isn't ambiguous, and otherwise unranked. A ranked puzzle's `solves` and `failures` count each
-  stored result once. In a group, the `mostly_unsolved` puzzles come last, and otherwise none comes
-  before one with a gentler grade. These proofs stop at the value that's turned into JSON.
+  stored result once. It's `mostly_unsolved` exactly when at least two testers failed it, and no
+  more solved it than failed. In a group those come last, so never before a puzzle that nobody
+  failed, and otherwise none comes before one with a gentler grade. These proofs stop at the value
+  that's turned into JSON.
 - **Solutions.** Replacing a stored solution, the editor's or one that a tester found, changes no
   reply or refusal when a tester looks at their puzzle, answers or gives up. That's proved of one
   request at a time, and of the functions that those three handlers call. For `POST /claims` it's

@@ -210,8 +210,8 @@ fn describe(state: State, so_far: Results, id: Str, difficulty: Score) -> Ranked
     minutes: grading.amount_of(difficulty),
     solves: tally.solves,
     failures: tally.failures,
-    // Then the median tester never finished, so it isn't easy, however quick the others were.
-    mostly_unsolved: tally.failures > tally.solves,
+    // Then it isn't easy, however quick the others were. But one failure may be just a slip.
+    mostly_unsolved: tally.failures >= max(tally.solves, 2),
   }
 }
 
@@ -279,14 +279,14 @@ spec fn beat_half(state: State, id: Str) -> Bool {
 spec fn has_true_counts(state: State, puzzle: Ranked) -> Bool {
   puzzle.solves == solve_count(state, puzzle.id)
     and puzzle.failures == failure_count(state, puzzle.id)
-    and puzzle.mostly_unsolved == (puzzle.failures > puzzle.solves)
+    and puzzle.mostly_unsolved == beat_half(state, puzzle.id)
 }
 
 spec fn shows_tally(puzzle: Ranked, so_far: Results) -> Bool {
   tally = so_far.tally(puzzle.id)
   puzzle.solves == tally.solves
     and puzzle.failures == tally.failures
-    and puzzle.mostly_unsolved == (tally.failures > tally.solves)
+    and puzzle.mostly_unsolved == (tally.failures >= 2 and tally.failures >= tally.solves)
 }
 
 spec fn is_ranking_of(ranked: RankedGroup, group: Group, state: State, so_far: Results) -> Bool {
