@@ -1,7 +1,8 @@
-import server/scenarios { anonymous, kill, start }
-import ./samples { loose_clues }
+import server/scenarios { TestClient, anonymous, kill, start }
+import ./samples { loose_clues, rows, solution }
 import ./scenes {
-  add_puzzle, answer, claim_next, new_tester, credentials, log_in_editor, with_server,
+  add_puzzle, answer, claim_next, new_tester, credentials, log_in_editor, restart_with_editor,
+  with_server,
 }
 
 test "only the editor adds testers, and a name is used once" with scenarios {
@@ -64,5 +65,55 @@ test "changing a password takes the old one, and ends the old sessions" with sce
     expect editor.get("/puzzles").status() == 401
     expect editor.with_login(reply).get("/puzzles").status() == 200
     expect anonymous().post("/login", credentials("edith")).status() == 401
+  })
+}
+
+// ## Replacing the editor
+
+fn expect_shut_out(name: Str, client: TestClient) {
+  expect client.get("/puzzles").status() == 401
+  expect anonymous().post("/login", credentials(name)).status() == 403
+}
+
+fn expect_is_editor(name: Str, client: TestClient) {
+  expect client.get("/puzzles").status() == 200
+  expect scenes.log_in(name).get("/puzzles").status() == 200
+}
+
+test "a new editor shuts out the old one for good, and nobody else" with scenarios {
+  with_server(() => {
+    edith = log_in_editor()
+    (id, ann) = (add_puzzle(edith, loose_clues), new_tester(edith, "ann"))
+    expect claim_next(ann) == id
+
+    restart_with_editor("erica")
+    expect_shut_out("edith", edith)
+    erica = scenes.log_in("erica")
+    expect erica.get("/puzzles/{id}").json_at("solution") == json.encode(rows(solution))
+    expect ann.get("/claims/current").text_at("id") == id
+
+    restart_with_editor("edith")
+    expect_shut_out("edith", edith)
+    expect_is_editor("erica", erica)
+  })
+}
+
+test "a start that adds nobody shuts out nobody" with scenarios {
+  with_server(() => {
+    edith = log_in_editor()
+    ann = new_tester(edith, "ann")
+    for (name, password) in [
+      ("edith", "edith password"),
+      ("", ""),
+      ("ann", "ann password"),
+      ("erica", "short"),
+    ] {
+      start(["EDITOR_NAME={name}", "EDITOR_PASSWORD={password}"])
+      expect_is_editor("edith", edith)
+      for tester in [ann, scenes.log_in("ann")] {
+        expect tester.get("/puzzles").status() == 403
+        expect tester.post("/claims", "").text_at("error") == "none_left"
+      }
+    }
   })
 }

@@ -1,6 +1,6 @@
 // Steps for the tests that run the real server on a simulated network, disk and clock.
 import json
-import server/scenarios { Reply, TestClient, anonymous, as_user }
+import server/scenarios { Reply, TestClient, anonymous, as_user, start }
 import ./grid { Rows }
 import ./main
 import ./samples { boxes, rows, solution }
@@ -8,6 +8,10 @@ import ./samples { boxes, rows, solution }
 pub fn with_server(scene: fn()) {
   editor = ["EDITOR_NAME=edith", "EDITOR_PASSWORD=edith password"]
   scenarios.run(main.main, settings: editor, scene)
+}
+
+pub fn restart_with_editor(name: Str) {
+  start(["EDITOR_NAME={name}", "EDITOR_PASSWORD={name} password"])
 }
 
 pub fn credentials(name: Str) -> Text {
