@@ -1,4 +1,4 @@
-import server/scenarios { TestClient, anonymous, kill, start }
+import server/scenarios { TestClient, anonymous, kill, power_loss, start }
 import ./samples { loose_clues, rows, solution }
 import ./scenes {
   add_puzzle, answer, claim_next, new_tester, credentials, log_in_editor, restart_with_editor,
@@ -114,6 +114,48 @@ test "a start that adds nobody shuts out nobody" with scenarios {
         expect tester.get("/puzzles").status() == 403
         expect tester.post("/claims", "").text_at("error") == "none_left"
       }
+    }
+  })
+}
+
+type Name = edith | erica | enid | ann
+data Start { name: Name, has_good_password: Bool, loses_power: Bool }
+type Starts = List<Start> where it.size <= 8
+
+test "after any run of starts, just the editor who was added last gets in" (starts: Starts)
+    with scenarios {
+  with_server(() => {
+    var editors: List<(Name, TestClient)> = [(:edith, log_in_editor())]
+    ann = new_tester(editors[0].1, "ann")
+    for Start { name, has_good_password, loses_power } in starts {
+      if loses_power { power_loss() }
+      password = if has_good_password { "{name.name} password" } else { "short" }
+      start(["EDITOR_NAME={name.name}", "EDITOR_PASSWORD={password}"])
+      if has_good_password and name is not :ann and editors.all(editor => editor.0 != name) {
+        editors.push((name, scenes.log_in(name.name)))
+      }
+
+      for at, (editor, client) in editors {
+        if at == editors.size - 1 {
+          expect_is_editor(editor.name, client)
+        } else {
+          expect_shut_out(editor.name, client)
+        }
+      }
+
+      expect ann.post("/claims", "").text_at("error") == "none_left"
+    }
+  })
+}
+
+test "whatever fails as the editor is replaced, the desk has exactly one" with scenarios {
+  with_server(() => {
+    edith = log_in_editor()
+    simulate(() => restart_with_editor("erica"))
+    if anonymous().post("/login", credentials("erica")).status() == 200 {
+      expect_shut_out("edith", edith)
+    } else {
+      expect_is_editor("edith", edith)
     }
   })
 }

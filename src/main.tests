@@ -2,12 +2,12 @@
 import json
 import server/access_test { Customer }
 import server/request_search
-import server/scenarios { anonymous }
+import server/scenarios { anonymous, as_user }
 import server/two_worlds
 import ./samples { first_cells, loose_clues, other_solution, rows, solution }
 import ./scenes {
   add_puzzle, answer, claim_next, credentials, log_in, log_in_editor, new_tester, puzzle_json,
-  with_server,
+  restart_with_editor, with_server,
 }
 
 // Each tester is a customer, who is kept apart from the others, and the editor is the staff.
@@ -62,6 +62,25 @@ fn set_up_with_ended_sessions(name: Str) -> Customer {
 test "each route keeps testers apart, and out of the editor's routes" with scenarios {
   set_time_limit(5m)
   access_test.run(with_server, set_up_with_ended_sessions)
+}
+
+fn with_edna_as_editor(scene: fn()) {
+  scenarios.run(main, settings: ["EDITOR_NAME=edna", "EDITOR_PASSWORD=edna password"], scene)
+}
+
+// Edith replaces Edna as the first customer is set up, so only that one has Edna's session.
+fn set_up_after_replacing_edna(name: Str) -> Customer {
+  login = anonymous().post("/login", credentials("edna"))
+  if login.status() != 200 { return set_up_tester(name) }
+
+  edna = as_user("edna").with_login(login)
+  restart_with_editor("edith")
+  Customer { ..set_up_tester(name), refused: [(edna, "/* except /login /healthz")] }
+}
+
+test "each route refuses an editor who has been replaced" with scenarios {
+  set_time_limit(5m)
+  access_test.run(with_edna_as_editor, set_up_after_replacing_edna)
 }
 
 test "no sequence of requests breaks a rule" (seed: request_search.Seed) with scenarios {
