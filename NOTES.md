@@ -7,8 +7,6 @@
   show most of another's solution. The desk could instead match puzzles by their solutions.
 - Should the editor be able to strike out a mistyped time, or a dismissed tester's times? She can't,
   and only other testers' times can outvote one.
-- Should a new editor's account shut out the old one? It doesn't, so whoever steals her password and
-  changes it can read the solutions for good.
 - May a tester work out whether their own valid answer was the editor's? They aren't told, but an
   ambiguous puzzle links nobody, so the puzzle that they get next can depend on it. This is allowed,
   since it shows them no solution but the one that they found.
@@ -30,11 +28,11 @@
    order exactly once, ranked or unranked.
 9. A puzzle that at least two testers failed, and no more solved than failed, never comes before a
    puzzle of its group that nobody failed.
+10. Once an editor has been replaced, nothing can be read or changed with her token or password.
 
 ## Other rules
 - There is one desk, and only the editor creates accounts, since someone with two could get a grid
-  twice. She can't claim puzzles. If she loses her password, start the server with a new
-  `EDITOR_NAME` and `EDITOR_PASSWORD`. The old account keeps its rights.
+  twice. She can't claim puzzles.
 - An upload is refused unless its solution solves it and it has a blank cell. The desk doesn't search
   for other solutions itself.
 - A rotated or mirrored copy may be uploaded, and is graded separately. Copies match in both clues

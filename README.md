@@ -66,6 +66,17 @@ is then the earliest upload that differs, `answer` is the new solution turned th
 Copies that an earlier release saved with different solutions stay unmarked, until the grid is
 uploaded again or a tester's answer differs from their own copy's. To check one, upload it again.
 
+## Replacing the editor
+
+If her password is lost or stolen, start the server with a new `EDITOR_NAME` and `EDITOR_PASSWORD`.
+Every earlier editor is shut out before any request is served: her tokens get 401, and her login gets
+403. That's for good, even if a later start gives her name. Testers, their sessions, the puzzles and
+the results are untouched, so after a theft, check `GET /testers` and give them new passwords.
+
+A start that adds nobody shuts out nobody. That's one with no name, a name that was used before, a
+tester's name or a password that's refused, so log in as the new editor to be sure. It also means
+that if an earlier release left you with several editors, they all stay in until you add another.
+
 ## How it chooses and grades
 
 A tester gets, in order of preference:
@@ -142,6 +153,8 @@ Only the editor changes puzzles and testers, and a tester has at most one puzzle
   a model.
 - That over several requests a tester gets the same replies whichever solution the editor gave, and
   whichever other one another tester found, so long as the same grids are marked. How long a reply takes isn't compared.
+- That after any run of starts only the latest editor gets in, that every route refuses a replaced
+  editor's token, and that a crash as she's replaced leaves exactly one editor.
 - Who may call each route, and that an ended session may call none. Also requests that race, and
   that accepted answers survive crashes, power failures and a full disk.
 

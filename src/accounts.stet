@@ -1,5 +1,5 @@
-// Logging in, and the testers' accounts. Nobody can sign up by themselves, since someone with two
-// accounts could get the same grid twice.
+// Logging in, and the editor's and testers' accounts. Nobody can sign up by themselves, since
+// someone with two accounts could get the same grid twice.
 import error
 import json { Json }
 import server/account
@@ -7,7 +7,7 @@ import server/http { Anyone, Created, NoLimit, Reply, Request, Response, SignedI
 import server/members
 import server/verbs { Verbs }
 import ./access { Editor }
-import ./state { database, Tester }
+import ./state { database, editor_role, Tester }
 
 pub fn add_routes(edit router: http.Router<Text>) {
   router.write("POST /logout", log_out)
@@ -21,6 +21,25 @@ pub fn add_routes(edit router: http.Router<Text>) {
     group.write("PUT /testers/:id/password", reset_password)
     group.write("POST /password", change_password)
   })
+}
+
+// Adds the editor whom the settings name, if she's new. The same change shuts out every earlier
+// editor, so a crash can't leave both in, and a start that adds nobody shuts out nobody.
+pub fn add_editor_from_env() {
+  members.add_admin_from_env_with(
+    "EDITOR_NAME",
+    "EDITOR_PASSWORD",
+    database,
+    role: editor_role,
+    (draft, editor) => {
+      for member in draft.tx.members.list().items {
+        if member.role >= editor_role and member.id != editor.id {
+          // No editor outranks another, so this rests on the say of whoever starts the server.
+          members.disable(edit draft.tx, member.id, members.allowed_by_app(), database)
+        }
+      }
+    },
+  )
 }
 
 // server/members limits the rate of this itself.

@@ -2,7 +2,7 @@
 import json
 import server/access_test { Customer }
 import server/request_search
-import server/scenarios { anonymous, as_user }
+import server/scenarios { TestClient, anonymous }
 import server/two_worlds
 import ./samples { first_cells, loose_clues, other_solution, rows, solution }
 import ./scenes {
@@ -64,23 +64,28 @@ test "each route keeps testers apart, and out of the editor's routes" with scena
   access_test.run(with_server, set_up_with_ended_sessions)
 }
 
-fn with_edna_as_editor(scene: fn()) {
-  scenarios.run(main, settings: ["EDITOR_NAME=edna", "EDITOR_PASSWORD=edna password"], scene)
+// The editor is replaced once for each server, and this takes her session to each set-up.
+type KeptSession { client: TestClient? = none }
+shared port Replaced = KeptSession { keep, session }
+
+fn KeptSession.keep(edit self, client: TestClient) { @client = client }
+fn KeptSession.session(self) -> TestClient { @client else panic("nobody has been replaced") }
+
+fn after_replacing_edna(scene: fn()) {
+  scenarios.run(main, settings: ["EDITOR_NAME=edna", "EDITOR_PASSWORD=edna password"], () => {
+    Replaced.keep(log_in("edna"))
+    restart_with_editor("edith")
+    scene()
+  })
 }
 
-// Edith replaces Edna as the first customer is set up, so only that one has Edna's session.
-fn set_up_after_replacing_edna(name: Str) -> Customer {
-  login = anonymous().post("/login", credentials("edna"))
-  if login.status() != 200 { return set_up_tester(name) }
-
-  edna = as_user("edna").with_login(login)
-  restart_with_editor("edith")
-  Customer { ..set_up_tester(name), refused: [(edna, "/* except /login /healthz")] }
-}
-
-test "each route refuses an editor who has been replaced" with scenarios {
+test "each route refuses an editor who has been replaced"
+    with scenarios, Replaced = KeptSession {} {
   set_time_limit(5m)
-  access_test.run(with_edna_as_editor, set_up_after_replacing_edna)
+  access_test.run(after_replacing_edna, name => Customer {
+    ..set_up_with_ended_sessions(name),
+    refused: [(Replaced.session(), "/* except /login /healthz")],
+  })
 }
 
 test "no sequence of requests breaks a rule" (seed: request_search.Seed) with scenarios {
