@@ -1,17 +1,7 @@
 # Notes
 
 ## Open questions
-- Is a grid "the same" when its numbers are swapped (every 1 for a 2), or when one clue is added to
-  mend an ambiguous puzzle, or when a row is also listed as a region? The spec names only rotating
-  and mirroring, so these count as new grids, and a tester may get both. So one puzzle's clues can
-  show most of another's solution. The desk could instead match puzzles by their solutions.
-- Should the editor be able to strike out a mistyped time, or a dismissed tester's times? She can't,
-  and only other testers' times can outvote one.
-- May a tester work out whether their own valid answer was the editor's? They aren't told, but an
-  ambiguous puzzle links nobody, so the puzzle that they get next can depend on it. This is allowed,
-  since it shows them no solution but the one that they found.
-- The spec doesn't say where "easy" ends. The desk gives each puzzle's minutes and an order, and the
-  editor draws the line.
+None.
 
 ## Rules that must always hold
 1. A tester never sees a solution: neither the editor's, nor one that another tester found.
@@ -37,12 +27,15 @@
   for other solutions itself.
 - A rotated or mirrored copy may be uploaded, and is graded separately. Copies match in both clues
   and regions. If one is found ambiguous, they all are, including any uploaded later.
+- A grid with swapped numbers, an added clue or an added region is a new grid.
 - A symmetrical grid lines up with its copy in several ways, and any that leaves the solutions
   different counts. So the same solution sent twice marks it, unless that's just as symmetrical.
 - A tester holds one puzzle at a time, with no deadline, and isn't shown its title. Several testers
   may hold the same puzzle.
 - A tester gets one answer for each puzzle, right or wrong. Only an answer of the wrong shape, or
-  with bad minutes, may be sent again. They aren't told whether a valid answer was the editor's.
+  with bad minutes, may be sent again. They aren't told whether a valid answer was the editor's,
+  though their next puzzle may hint at it.
+- A returned time stands, and can't be struck out.
 - Only a valid answer gives a time or links testers. Wrong answers and give-ups count as `failures`.
 - A puzzle with at least two failures, and at least as many failures as solves, is
   `mostly_unsolved`. It goes at the hard end of its group whatever its minutes, which still come from
@@ -52,4 +45,5 @@
   and link its testers, and so do a dismissed tester's. Neither step can be undone.
 - A tester who holds a puzzle when it's withdrawn or found ambiguous may still return it.
 - Groups are listed largest first, and puzzles with exactly the same grade in order of upload.
+- The desk gives each puzzle's minutes and an order, and the editor decides where "easy" ends.
 - A `minutes` or `slowness` too large to write is null, and the order is still right.

@@ -66,6 +66,10 @@ is then the earliest upload that differs, `answer` is the new solution turned th
 Copies that an earlier release saved with different solutions stay unmarked, until the grid is
 uploaded again or a tester's answer differs from their own copy's. To check one, upload it again.
 
+**A grid with swapped numbers, an added clue or an added region is a new grid.** It isn't compared
+with the original, and a tester may get both, so one's clues can show them most of the other's
+solution.
+
 ## Replacing the editor
 
 If her password is lost or stolen, start the server with a new `EDITOR_NAME` and `EDITOR_PASSWORD`.
