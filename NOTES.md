@@ -1,7 +1,9 @@
 # Notes
 
 ## Open questions
-None.
+- Should an editor who was replaced under an earlier release be shut out at the upgrade? Rule 10
+  suggests so, but a start that adds nobody has to shut out nobody. So she keeps her access until
+  the next new editor is added. The desk could instead keep only the latest editor at every start.
 
 ## Rules that must always hold
 1. A tester never sees a solution: neither the editor's, nor one that another tester found.
@@ -23,8 +25,8 @@ None.
 ## Other rules
 - There is one desk, and only the editor creates accounts, since someone with two could get a grid
   twice. She can't claim puzzles.
-- An upload is refused unless its solution solves it and it has a blank cell. The desk doesn't search
-  for other solutions itself.
+- An upload is refused unless its solution solves it and it has a blank cell. The desk doesn't
+  search for other solutions itself.
 - A rotated or mirrored copy may be uploaded, and is graded separately. Copies match in both clues
   and regions. If one is found ambiguous, they all are, including any uploaded later.
 - A grid with swapped numbers, an added clue or an added region is a new grid.
@@ -38,8 +40,8 @@ None.
 - A returned time stands, and can't be struck out.
 - Only a valid answer gives a time or links testers. Wrong answers and give-ups count as `failures`.
 - A puzzle with at least two failures, and at least as many failures as solves, is
-  `mostly_unsolved`. It goes at the hard end of its group whatever its minutes, which still come from
-  its solves. One with no solves is `unranked`.
+  `mostly_unsolved`. It goes at the hard end of its group whatever its minutes, which still come
+  from its solves. One with no solves is `unranked`.
 - An ambiguous puzzle is no longer handed out, is `unranked`, and its times aren't used.
 - A withdrawn puzzle is no longer handed out and isn't in the running order. Its times still measure
   and link its testers, and so do a dismissed tester's. Neither step can be undone.

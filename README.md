@@ -59,9 +59,9 @@ Send an `idempotency-key` header to make a claim, an answer or an upload safe to
 
 An upload is compared with each earlier upload of its grid, whether that's as it is, rotated or
 mirrored, and withdrawn or not. If the solutions differ once the grids are lined up, it's still
-accepted, but every copy is marked, and the reply has `ambiguous` true. In `other_solution`, `puzzle`
-is then the earliest upload that differs, `answer` is the new solution turned that way up, and
-`tester` is null. A mark that's already there stays as it is.
+accepted, but every copy is marked, and the reply has `ambiguous` true. In `other_solution`,
+`puzzle` is then the earliest upload that differs, `answer` is the new solution turned that way up,
+and `tester` is null. A mark that's already there stays as it is.
 
 Copies that an earlier release saved with different solutions stay unmarked, until the grid is
 uploaded again or a tester's answer differs from their own copy's. To check one, upload it again.
@@ -73,9 +73,10 @@ solution.
 ## Replacing the editor
 
 If her password is lost or stolen, start the server with a new `EDITOR_NAME` and `EDITOR_PASSWORD`.
-Every earlier editor is shut out before any request is served: her tokens get 401, and her login gets
-403. That's for good, even if a later start gives her name. Testers, their sessions, the puzzles and
-the results are untouched, so after a theft, check `GET /testers` and give them new passwords.
+Every earlier editor is shut out before any request is served: her tokens get 401, and her login is
+refused with 403. That's for good, even if a later start gives her name. Testers, their sessions,
+the puzzles and the results are untouched, so after a theft, check `GET /testers` for strangers, and
+give the others new passwords.
 
 A start that adds nobody shuts out nobody. That's one with no name, a name that was used before, a
 tester's name or a password that's refused, so log in as the new editor to be sure. It also means
@@ -156,7 +157,8 @@ Only the editor changes puzzles and testers, and a tester has at most one puzzle
 - That uploads mark a grid exactly when two of them disagree, and what the mark then shows, against
   a model.
 - That over several requests a tester gets the same replies whichever solution the editor gave, and
-  whichever other one another tester found, so long as the same grids are marked. How long a reply takes isn't compared.
+  whichever other one another tester found, so long as the same grids are marked. How long a reply
+  takes isn't compared.
 - That after any run of starts only the latest editor gets in, that every route refuses a replaced
   editor's token, and that a crash as she's replaced leaves exactly one editor.
 - Who may call each route, and that an ended session may call none. Also requests that race, and
