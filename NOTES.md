@@ -1,9 +1,9 @@
 # Notes
 
 ## Open questions
-- Should an editor who was replaced under an earlier release be shut out at the upgrade? Rule 10
-  suggests so, but a start that adds nobody has to shut out nobody. So she keeps her access until
-  the next new editor is added. The desk could instead keep only the latest editor at every start.
+- Is a dismissed tester still holding the puzzle that they never returned? For now they are, since a
+  claim has no deadline. So while that puzzle is in doubt, it waits behind those in doubt that
+  nobody is holding. The desk could instead count only the claims that can still be returned.
 
 ## Rules that must always hold
 1. A tester never sees a solution: neither the editor's, nor one that another tester found.
@@ -21,6 +21,13 @@
 9. A puzzle that at least two testers failed, and no more solved than failed, never comes before a
    puzzle of its group that nobody failed.
 10. Once an editor has been replaced, nothing can be read or changed with her token or password.
+    But one who was replaced under an earlier release stays in until another is added.
+11. A puzzle is called easy only if at least three measured testers solved it within the limit, at
+    the yardstick's pace.
+12. Multiplying all of one tester's times by the same amount changes no verdict, unless she's the
+    yardstick.
+13. The easy section's setting never changes which puzzles a tester may be given, only which comes
+    first.
 
 ## Other rules
 - There is one desk, and only the editor creates accounts, since someone with two could get a grid
@@ -47,5 +54,10 @@
   and link its testers, and so do a dismissed tester's. Neither step can be undone.
 - A tester who holds a puzzle when it's withdrawn or found ambiguous may still return it.
 - Groups are listed largest first, and puzzles with exactly the same grade in order of upload.
-- The desk gives each puzzle's minutes and an order, and the editor decides where "easy" ends.
+- The editor says where "easy" ends, by the easy section's setting, and the desk judges each puzzle.
+- At the yardstick's pace, a time that's halfway between two hundredths is rounded up, and one
+  that's too large to write is a vote against.
+- A wrong answer or a give-up is a vote against even while the yardstick isn't measured.
+- A withdrawn puzzle counts among the three that a measured tester shares. An ambiguous one doesn't.
+- Leads don't decide between puzzles that would each join a tester to another group.
 - A `minutes` or `slowness` too large to write is null, and the order is still right.
