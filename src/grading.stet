@@ -4,7 +4,7 @@
 // that's a sum. Its two parts are those that miss the times by the least in all, which makes each
 // of them a median of its own times, once the other is taken out.
 import ./best_fit { Gap }
-import ./chains { Group }
+import ./chains { Group, Solver }
 import ./state { Minutes }
 
 // A natural logarithm, in billionths.
@@ -14,8 +14,9 @@ const score_scale = 1_000_000_000.0
 // This only affects how long grading takes.
 const polish_rounds = 3
 
-fn score_of(minutes: Minutes) -> Score {
-  ((F64(minutes.units) / 100.0).ln() * score_scale).round().to_int()
+// One division of whole numbers, so the score is just the same if both are multiplied alike.
+fn score_of(minutes: Minutes, unit: Minutes = 1) -> Score {
+  ((F64(minutes.units) / F64(unit.units)).ln() * score_scale).round().to_int()
     else panic("minutes are positive and bounded")
 }
 
@@ -42,13 +43,7 @@ pub fn grade(group: Group) -> Grades {
   claim every id: Text { result.difficulty.has(id) == group.puzzles.has(id) }
 
   ids = group.puzzles.keys()
-  var positions = Map<Text, Size>()
-  for at, id in ids { positions[id] = at }
-  readings = group.solvers.map(solver => solver.times.map((id, minutes) => Reading {
-    puzzle: positions.get(id) else panic("a group has all of its solvers' puzzles"),
-    time: score_of(minutes),
-  }))
-
+  readings = readings_of(group, _ => 1)
   fitted = fit_slowness(readings, ids.size)
   typical = median(fitted)
   slowness = fitted.map(score => score - typical)
@@ -61,6 +56,53 @@ pub fn grade(group: Group) -> Grades {
   }
 
   Grades { difficulty, slowness }
+}
+
+// Turns one tester's times into what another would have taken.
+pub type Conversion { unit: Minutes, shift: Score }
+
+// Returns none if the time is too large to write.
+pub fn Conversion.apply(self, minutes: Minutes) -> Hundredths? {
+  rounded_half_up(score_of(minutes, @unit) + @shift)
+}
+
+// Scores are rounded, so an exact half of a hundredth may come out a few billionths short. This is
+// enough to make that up, and only a tenth of a hundredth at the longest time that can be returned.
+const shortfall = 10
+
+pub fn rounded_half_up(score: Score) -> Hundredths? { amount_of(score + shortfall) }
+
+// How to put each of the group's solvers, by id, at the pace of the one at this position.
+//
+// This is the same fit as in `grade`, but with each solver's times in units of their first. So
+// multiplying those times changes nothing that the fit is given, and can't even tip a rounding.
+pub fn conversions_to(group: Group, yardstick: Size) -> Map<Text, Conversion> {
+  slowness = fit_slowness(readings_of(group, first_time), group.puzzles.size)
+  own_pace = slowness[yardstick] + score_of(first_time(group.solvers[yardstick]))
+  var conversions = Map<Text, Conversion>()
+  for at, solver in group.solvers {
+    conversions[solver.id] = Conversion { unit: first_time(solver), shift: own_pace - slowness[at] }
+  }
+
+  conversions
+}
+
+fn first_time(solver: Solver) -> Minutes {
+  for _, minutes in solver.times { return minutes }
+  panic("a solver has solved something")
+}
+
+// Each solver's readings, in the unit that's given for them.
+fn readings_of(group: Group, unit_for: fn(Solver) -> Minutes) -> List<List<Reading>> {
+  var positions = Map<Text, Size>()
+  for at, id in group.puzzles.keys() { positions[id] = at }
+  group.solvers.map(solver => {
+    unit = unit_for(solver)
+    solver.times.map((id, minutes) => Reading {
+      puzzle: positions.get(id) else panic("a group has all of its solvers' puzzles"),
+      time: score_of(minutes, unit),
+    })
+  })
 }
 
 // The levels are each solver's speed and then each puzzle's difficulty, so a time is the gap

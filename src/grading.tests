@@ -2,12 +2,12 @@ import random
 import ./chains { Solver }
 
 // A row is a tester and a column is a puzzle, with 0 where they haven't solved it.
-fn groups_of(minutes: [List<Int>]) -> List<Group> {
+fn groups_of(minutes: [List<Int>], unit: Minutes = 1) -> List<Group> {
   var solvers = List<Solver>()
   for tester, row in minutes {
     var times = Map<Text, Minutes>()
     for puzzle, time in row {
-      if time > 0 { times["{puzzle}"] = Minutes.units(time * 100) }
+      if time > 0 { times["{puzzle}"] = Minutes.units(time * unit.units) }
     }
 
     solvers.push(Solver { id: "{tester}", times })
@@ -176,4 +176,80 @@ test "no set of testers fits the times better by being called faster or slower" 
     moved = List.filled_by(testers, at => found[at] + ((set >> at) & 1) * rounding)
     expect total_miss(group, moved) >= least
   }
+}
+
+// Takes a table of hundredths, and returns each solve at one tester's pace, by row and column.
+fn at_pace_of(hundredths: [List<Int>], yardstick: Int) -> Map<(Text, Text), Hundredths?> {
+  [group] = groups_of(hundredths, 0.01) else panic("it isn't one group")
+  at = group.solvers.find_where(solver => solver.id == "{yardstick}") else panic("no such row")
+  conversions = conversions_to(group, at)
+  Map.of_pairs(group.solvers.flat_map(solver => {
+    conversion = conversions.get(solver.id) else panic("everyone has one")
+    solver.times.map((id, minutes) => ((copy solver.id, copy id), conversion.apply(minutes)))
+  }))
+}
+
+test "a time is put at another's pace by their unrounded slowness, and a half is rounded up" (
+  seed: u64,
+  testers: Testers,
+) {
+  var rng = random.new(seed)
+  slowness = List.filled_by(testers, _ => 1 + rng.below(12))
+  truth = List.filled_by(3, _ => 1 + rng.below(2_000))
+  own = List.filled_by(testers, _ => 1 + rng.below(20_000))
+
+  // They all keep a steady pace on three puzzles, and then each has one to themselves.
+  hundredths = List.filled_by(testers, tester => {
+    truth.map(time => time * slowness[tester])
+      + List.filled_by(testers, at => if at == tester { own[at] } else { 0 })
+  })
+
+  yardstick = rng.below(testers)
+  paced = at_pace_of(hundredths, yardstick)
+  for tester, row in hundredths {
+    for puzzle, time in row {
+      if time == 0 { continue }
+      exact = Hundredths.units(time).mul_div(slowness[yardstick], slowness[tester], :half_up)
+      expect paced.get(("{tester}", "{puzzle}")) == some(exact)
+    }
+  }
+}
+
+test "the yardstick's own times stay as they are, even the longest and the shortest" {
+  times: List<Int> = [each(1, 7, 9_999_999), 1, 9_999_999, 10_000_000]
+  paced = at_pace_of([times, [5, 3, 11, 2]], 0)
+  for at, time in times {
+    expect paced.get(("0", "{at}")) == some(some(Hundredths.units(time)))
+  }
+}
+
+test "however erratic the times, a conversion is by the slowness that the grades show" (
+  seed: u64,
+  testers: Testers,
+) {
+  var rng = random.new(seed), noise = random.new(seed +% 1)
+  [group] = groups_of(random_table(edit rng, testers, (_, _) => 1 + noise.below(90)))
+    else panic("it isn't one group")
+  (slowness, yardstick) = (grade(group).slowness, rng.below(testers))
+  conversions = conversions_to(group, yardstick)
+  for at, solver in group.solvers {
+    conversion = conversions.get(solver.id) else panic("everyone has one")
+    ratio = conversion.shift - score_of(conversion.unit)
+    expect (ratio - (slowness[yardstick] - slowness[at])).abs() <= rounding
+  }
+}
+
+// The times are long, since that's where a billionth is likeliest to tip a rounding.
+test "multiplying one tester's times moves nobody's by a hundredth, at another's pace" (
+  seed: u64,
+  testers: Ring,
+) {
+  var rng = random.new(seed), noise = random.new(seed +% 1)
+  var before = random_table(edit rng, testers, (_, _) => 1 + noise.below(1_000_000))
+  var after = copy before
+  (changed, from, to) = (rng.below(testers), 1 + rng.below(10), 1 + rng.below(10))
+  for edit time in before[changed] { time *= from }
+  for edit time in after[changed] { time *= to }
+  yardstick = (changed + 1 + rng.below(testers - 1)) % testers
+  expect at_pace_of(after, yardstick) == at_pace_of(before, yardstick)
 }
