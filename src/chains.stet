@@ -90,6 +90,15 @@ pub fn find_groups(solvers: [Solver]) -> List<Group> {
   groups
 }
 
+// The tester's group and their position in it, or none if they've solved nothing.
+pub fn find_tester(groups: [Group], tester_id: Str) -> (read Group, Size)? {
+  for group in groups {
+    if group.solvers.find_where(solver => solver.id == tester_id) is some(at) { return (group, at) }
+  }
+
+  none
+}
+
 // Adds the solver to the last group, or else starts a new one.
 fn place(edit groups: List<Group>, solver: Solver) {
   claim if are_apart(old groups) and only_touches_last(old groups, solver) { are_apart(groups) }

@@ -1,7 +1,7 @@
 // Which puzzle a tester should get next.
 
 // With this many shared puzzles, a median outvotes one bad day.
-const wanted_shared_puzzles = 3
+pub const wanted_shared_puzzles = 3
 
 // A puzzle that this tester may be given.
 pub data Offer {

@@ -1,21 +1,9 @@
 import server/scenarios { kill, start }
 import ./desk
-import ./samples { boxed, first_cells, other_solution, rows, solution }
+import ./histories { Fate, meet_fate, state_after }
+import ./samples { first_cells, other_solution, rows, solution }
 import ./scenes { add_puzzle, answer, claim_next, log_in_editor, new_tester, with_server }
-import ./state { Ambiguity, Assignment, AssignmentKey, Outcome, Puzzle, Tester }
-
-// Takes a tester's name, a puzzle from "a" to "d", and how that attempt ended.
-fn state_after(attempts: [(Str, Str, Outcome)]) -> State {
-  var state = State()
-  for at, id in ["a", "b", "c", "d"] { state.puzzles.put(id, Puzzle(id, boxed(first_cells(at)))) }
-  for (name, puzzle_id, outcome) in attempts {
-    state.testers.put(name, Tester { name })
-    key: AssignmentKey = (name, state.puzzle(puzzle_id).fingerprint)
-    state.save_assignment(key, Assignment { puzzle_id, outcome })
-  }
-
-  state
-}
+import ./state { Outcome }
 
 fn orders(state: State) -> List<Text> {
   propose(state).groups.map(group => group.puzzles.map(puzzle => puzzle.id).join(""))
@@ -107,19 +95,6 @@ test "puzzles that tie stay in order of upload" {
 }
 
 type Few = Int where 0 <= it < 4
-type Fate = kept | withdrawn | ambiguous | both
-
-fn meet_fate(edit state: State, id: Str, fate: Fate) {
-  if fate is :withdrawn | :both {
-    expect state.puzzles.update(id, puzzle => { puzzle.is_withdrawn = true })
-  }
-
-  if fate is :ambiguous | :both {
-    found = access.for_editor_only(rows(other_solution))
-    mark = Ambiguity { puzzle_id: id, tester_id: "ann", answer: found }
-    state.ambiguities.put(state.puzzle(id).fingerprint, mark)
-  }
-}
 
 // This covers what the claims on `propose` leave out.
 test "the reply's minutes, titles, testers and reasons agree with the attempts" (

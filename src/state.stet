@@ -48,6 +48,12 @@ pub AssignmentIndexes is store.Indexes<AssignmentKey, Assignment> {
 // with a later upload of the grid, and is then turned the same way up as `puzzle_id`.
 pub data Ambiguity { puzzle_id: Text, tester_id: Text?, answer: Private<Rows> }
 
+pub type Places = Int where 1 <= it <= 1_000, "has to be from 1 to 1000"
+
+// The editor needs `places` puzzles that would take the yardstick no longer than `minutes`. The
+// yardstick is the tester who is most like her readers.
+pub data EasySetting { yardstick_id: Text, minutes: Minutes, places: Places }
+
 pub type State {
   pub testers: store.Table<Text, Tester> = store.Table(),  // by account id
   // by id, which is in order of upload
