@@ -13,6 +13,7 @@ import server/saved_state
 import ./access
 import ./accounts
 import ./desk
+import ./easy_section
 import ./puzzles
 import ./running_order
 import ./solving
@@ -30,6 +31,7 @@ claim never uses State.save_assignment except [desk.hand_out, desk.take_answer, 
 
 fn add_routes(edit router: http.Router<Text>) {
   accounts.add_routes(edit router)
+  easy_section.add_routes(edit router)
   puzzles.add_routes(edit router)
   running_order.add_routes(edit router)
   solving.add_routes(edit router)

@@ -7,7 +7,7 @@ import server/two_worlds
 import ./samples { first_cells, loose_clues, other_solution, rows, solution }
 import ./scenes {
   add_puzzle, answer, claim_next, credentials, log_in, log_in_editor, new_tester, puzzle_json,
-  restart_with_editor, with_server,
+  restart_with_editor, set_easy, tester_id, with_server,
 }
 
 // Each tester is a customer, who is kept apart from the others, and the editor is the staff.
@@ -21,6 +21,7 @@ fn put_to_work(name: Str) -> Customer {
     _ = add_puzzle(editor, clues)
   }
 
+  expect set_easy(editor, tester_id(editor, name), "10", 3).status() == 200
   tester = log_in(name)
   _ = answer(tester, claim_next(tester))
   _ = tester.post("/claims/{claim_next(tester)}/give-up", "")
@@ -28,7 +29,7 @@ fn put_to_work(name: Str) -> Customer {
   Customer {
     people: [tester],
     staff: [editor],
-    staff_only: ["/testers/*", "/puzzles/*", "/running-order"],
+    staff_only: ["/testers/*", "/puzzles/*", "/running-order", "/easy-section"],
   }
 }
 

@@ -6,7 +6,7 @@ import server/http { Request }
 import server/verbs { Verbs }
 import ./access { Editor }
 import ./chains { Group, Solver }
-import ./grading { Hundredths, Score }
+import ./grading { Grades, Hundredths, Score }
 import ./results { failure_count, has_solved, Results, solve_count }
 import ./state { database, State }
 
@@ -22,7 +22,7 @@ RunningOrder is Json
 
 data RankedGroup { puzzles: List<Ranked>, testers: List<Pace> }
 
-data Ranked {
+pub data Ranked {
   id: Text,
   title: Text,
   difficulty: Score = 0,  // `minutes` before it's rounded, which isn't sent
@@ -178,24 +178,39 @@ fn rank(state: State, so_far: Results, group: Group) -> RankedGroup {
   claim every puzzle in result.puzzles { puzzle.minutes == grading.amount_of(puzzle.difficulty) }
 
   grades = grading.grade(group)
-  ids = grades.difficulty.keys().filter(id => not state.puzzle(id).is_withdrawn)
-  puzzles = ids.map(id => describe(state, so_far, id, grades.difficulty_of(id)))
-  prove every id: Text {
-    ids.count(other => other == id)
-      == if is_in_book(state, id) and group.puzzles.has(id) { 1 } else { 0 }
-  }
-
-  prove every id: Text {
-    puzzles.count(puzzle => puzzle.id == id) == ids.count(other => other == id)
-  }
-
   testers = List.filled_by(group.solvers.size, at => Pace {
     name: state.tester(group.solvers[at].id).name,
     slowness: grading.amount_of(grades.slowness[at]),
     solves: group.solvers[at].times.size,
   })
 
-  RankedGroup { puzzles: in_order(puzzles), testers: testers.sorted_by(pace => pace.name[..]) }
+  RankedGroup {
+    puzzles: rank_puzzles(state, so_far, grades),
+    testers: testers.sorted_by(pace => pace.name[..]),
+  }
+}
+
+// The graded puzzles that aren't withdrawn, from gentle to hard.
+pub fn rank_puzzles(state: State, so_far: Results, grades: Grades) -> List<Ranked> {
+  claim runs_from_gentle_to_hard(result) and every puzzle in result { shows_tally(puzzle, so_far) }
+  claim every puzzle in result { puzzle.minutes == grading.amount_of(puzzle.difficulty) }
+  claim every id: Text {
+    result.count(puzzle => puzzle.id == id)
+      == if is_in_book(state, id) and grades.difficulty.has(id) { 1 } else { 0 }
+  }
+
+  ids = grades.difficulty.keys().filter(id => not state.puzzle(id).is_withdrawn)
+  puzzles = ids.map(id => describe(state, so_far, id, grades.difficulty_of(id)))
+  prove every id: Text {
+    ids.count(other => other == id)
+      == if is_in_book(state, id) and grades.difficulty.has(id) { 1 } else { 0 }
+  }
+
+  prove every id: Text {
+    puzzles.count(puzzle => puzzle.id == id) == ids.count(other => other == id)
+  }
+
+  in_order(puzzles)
 }
 
 fn describe(state: State, so_far: Results, id: Str, difficulty: Score) -> Ranked {

@@ -29,9 +29,25 @@ pub fn new_tester(editor: TestClient, name: Str) -> TestClient {
   log_in(name)
 }
 
-pub fn puzzle_json(clues: Rows, solved: Rows) -> Text {
+pub fn tester_id(editor: TestClient, name: Str) -> Text {
+  roster = editor.get("/testers")
+  for at in 0..roster.int_at("testers.size") {
+    if roster.text_at("testers.{at}.name") == name { return roster.text_at("testers.{at}.id") }
+  }
+
+  panic("no such tester")
+}
+
+pub fn set_easy(editor: TestClient, tester: Str, minutes: Str, places: Int) -> Reply {
+  editor.put(
+    "/easy-section",
+    "\{\"tester\":\"{tester}\",\"minutes\":{minutes},\"places\":{places}}",
+  )
+}
+
+pub fn puzzle_json(clues: Rows, solved: Rows, title: Str = "A puzzle") -> Text {
   json.object()
-    .put("title", "A puzzle")
+    .put("title", title)
     .put("clues", clues)
     .put("regions", boxes())
     .put("solution", solved)

@@ -62,6 +62,7 @@ pub type State {
   pub readonly assignments: store.Table<AssignmentKey, Assignment, store.InMemory, AssignmentIndexes> =
     store.Table(),
   pub ambiguities: store.Table<Fingerprint, Ambiguity> = store.Table(),
+  pub easy_setting: EasySetting? = none,
 }
 
 pub State is store.Tables
@@ -178,7 +179,7 @@ pub State is saved_state.Stored {
 
   fn rules(before: State, after: State, edit tx: Tx) {
     // A new table won't compile until it's listed here.
-    State { testers, puzzles, solutions, assignments, ambiguities } = after
+    State { testers, puzzles, solutions, assignments, ambiguities, easy_setting } = after
     is_editor = tx.role >= editor_role
 
     editor_adds_testers =
@@ -188,6 +189,11 @@ pub State is saved_state.Stored {
     editor_keeps_puzzles =
       puzzles.all_changes(before.puzzles, (id, _, _) => is_editor and solutions.has(id))
     tx.guard_rule("only the editor saves puzzles, each with its solution", editor_keeps_puzzles)
+
+    editor_keeps_setting = easy_setting == before.easy_setting
+      or (is_editor
+        and (easy_setting is none or easy_setting is some(set) and testers.has(set.yardstick_id)))
+    tx.guard_rule("only the editor sets the easy section, by a tester's pace", editor_keeps_setting)
 
     grids_are_fixed = puzzles.all_changes(before.puzzles, (_, was, now) => {
       was is none or (now?.grid == was?.grid and now?.fingerprint == was?.fingerprint)

@@ -14,7 +14,12 @@ fn sample_state() -> State {
   assign(edit state, "ann", "p1")
   assign(edit state, "ann", "p2", :solved(10))
   mark(edit state, "p2", other_solution)
+  set_yardstick(edit state, "ann")
   state
+}
+
+fn set_yardstick(edit state: State, yardstick_id: Str) {
+  state.easy_setting = EasySetting { yardstick_id, minutes: 10, places: 3 }
 }
 
 fn add_puzzle(edit state: State, id: Str, clues: Str) {
@@ -68,6 +73,13 @@ test "only the editor saves puzzles, each with its solution" {
     add_puzzle(edit state, "new", other_clues)
     state.solutions.remove("new")
   })
+}
+
+test "only the editor sets the easy section, by a tester's pace" {
+  user_id = each("edith", "cy")
+  expect is_allowed(user_id, state => set_yardstick(edit state, "cy")) == (user_id == "edith")
+  expect is_allowed(user_id, state => { state.easy_setting = none }) == (user_id == "edith")
+  expect not is_allowed(user_id, state => set_yardstick(edit state, "edith"))
 }
 
 test "a puzzle's grid and its solution never change" {
