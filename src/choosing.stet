@@ -6,10 +6,12 @@ pub const wanted_shared_puzzles = 3
 // A puzzle that this tester may be given.
 pub data Offer {
   puzzle_id: Text,
-  handed_out: Int,        // how many testers have been given it, however that ended
-  solves: Int,            // how many of them solved it
-  is_in_own_group: Bool,  // a chain of testers already connects it to this one
-  is_spare_copy: Bool,    // nobody has had it, but someone has had a copy that's also on offer
+  handed_out: Int,             // how many testers have been given it, however that ended
+  solves: Int,                 // how many of them solved it
+  is_in_own_group: Bool,       // a chain of testers already connects it to this one
+  is_spare_copy: Bool,         // nobody has had it, but someone has had a copy that's also on offer
+  is_held: Bool = false,       // someone is working on it
+  lead_in_doubt: Int? = none,  // its lead, if it's in doubt and the easy section is short
 }
 
 // Solving this puzzle would join the tester to a group that they can't yet be compared with.
@@ -28,15 +30,17 @@ pub fn choose(offers: [Offer], shared_puzzles: Int) -> Offer? {
   offers.min_by(offer => (priority(offer, shared_puzzles), offer.handed_out, offer.solves))
 }
 
-// Lower comes first.
-fn priority(offer: Offer, shared_puzzles: Int) -> Int {
-  if offer.joins_groups() { return 0 }
+// Lower comes first. The second number only orders puzzles that are in doubt.
+fn priority(offer: Offer, shared_puzzles: Int) -> (Int, Int) {
+  if offer.joins_groups() { return (0, 0) }
   if shared_puzzles < wanted_shared_puzzles {
-    if offer.solves > 0 { return 1 }
+    if offer.solves > 0 { return (1, 0) }
 
     // A tester gets a grid only once, so this would cost them the copy that they could share.
-    if offer.is_spare_copy { return 3 }
+    return (if offer.is_spare_copy { 3 } else { 2 }, 0)
   }
 
-  2
+  if offer.handed_out == 0 { return (1, 0) }
+  lead = offer.lead_in_doubt else return (4, 0)
+  (if offer.is_held { 3 } else { 2 }, -lead)
 }

@@ -32,3 +32,38 @@ test "otherwise the least tried comes first, then the least solved, and then the
   ]
   expect choose(offers, 3)?.puzzle_id == "c"
 }
+
+fn in_doubt(id: Str, handed_out: Int, lead: Int, is_held: Bool = false) -> Offer {
+  Offer { ..offer(id, handed_out, 1, true), lead_in_doubt: lead, is_held }
+}
+
+// The ids in the order that they'd be chosen, if each were then taken off the list.
+fn preferences(offers: [Offer], shared_puzzles: Int) -> Text {
+  var left = copy offers, ids = List<Text>()
+  while choose(copy left, shared_puzzles) is some(chosen) {
+    ids.push(chosen.puzzle_id)
+    left.retain(other => other != chosen)
+  }
+
+  ids.join(" ")
+}
+
+test "after links and fresh puzzles come those in doubt, unheld first and by their lead" {
+  offers = [
+    offer("settled", 2, 2, true),
+    in_doubt("held-1", 3, -1, true),
+    in_doubt("held+2", 4, 2, true),
+    in_doubt("free-1", 1, -1),
+    in_doubt("free+1-busier", 7, 1),
+    in_doubt("free+1", 5, 1),
+    Offer { ..offer("fresh", 0, 0), lead_in_doubt: 0 },
+    Offer { ..offer("link0", 9, 1), lead_in_doubt: 0 },
+    Offer { ..offer("link-1", 8, 1), lead_in_doubt: -1 },
+  ]
+  expect preferences(offers, 3)
+    == "link-1 link0 fresh free+1 free+1-busier free-1 held+2 held-1 settled"
+
+  // Doubt makes no difference to a tester who shares too few.
+  expect preferences(offers, 2)
+    == "link-1 link0 free-1 settled held-1 held+2 free+1 free+1-busier fresh"
+}

@@ -7,6 +7,7 @@ import ./grid { Rows }
 import ./results
 import ./state { Ambiguity, Assignment, AssignmentKey, Minutes, Outcome, Puzzle, State }
 import ./symmetry
+import ./votes
 
 // The id of the puzzle that this tester is working on.
 pub fn open_claim(state: State, tester_id: Str) -> Text? {
@@ -90,6 +91,7 @@ fn best_for(state: State, tester_id: Str, puzzle_ids: [Text]) -> Text? {
   own_group = groups.first_where(group => group.solvers.any(solver => solver.id == tester_id))
   tried = puzzle_ids.filter(id => so_far.tally(id).handed_out() > 0)
   tried_grids = Set.of(tried.map(id => state.puzzle(id).fingerprint))
+  leads = votes.leads_in_doubt(state, so_far, groups)
   offers = puzzle_ids.map(puzzle_id => {
     tally = so_far.tally(puzzle_id)
     Offer {
@@ -99,6 +101,8 @@ fn best_for(state: State, tester_id: Str, puzzle_ids: [Text]) -> Text? {
       is_in_own_group: own_group is some(group) and group.puzzles.has(puzzle_id),
       is_spare_copy: tally.handed_out() == 0
         and tried_grids.has(state.puzzle(puzzle_id).fingerprint),
+      is_held: tally.open > 0,
+      lead_in_doubt: leads.get(puzzle_id),
     }
   })
 

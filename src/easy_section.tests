@@ -1,3 +1,4 @@
+import tasks
 import server/scenarios { Reply, TestClient, anonymous, kill, start }
 import ./histories { state_after }
 import ./samples { first_cells, other_solution, rows, solution }
@@ -160,6 +161,58 @@ test "a puzzle outside her group has no minutes, and an ambiguous one is in no l
     expect claim_next(ann) == t
     expect answer(ann, t, other_solution).body == `{"valid":true}`
     expect_report(editor, "", "U (null, 0, 0)", "", 3)
+  })
+}
+
+fn solve_next(tester: TestClient, expected_id: Str, minutes: Int) {
+  expect claim_next(tester) == expected_id
+  expect answer(tester, expected_id, minutes: minutes).status() == 200
+}
+
+// Leaves T, U and V in doubt with one solve each, and returns the ids of T and U.
+fn desk_with_doubts(editor: TestClient) -> (Text, Text) {
+  _ = usual_desk(editor)
+  _ = set_to(editor)
+  (t, u, ann) = (upload(editor, "T"), upload(editor, "U"), log_in("ann"))
+  solve_next(ann, t, 15)
+  solve_next(ann, u, 3)
+  solve_next(log_in("bob"), upload(editor, "V"), 40)
+  expect listed(editor.get("/easy-section"), "in_doubt") == "U (6, 1, 0) T (30, 0, 1) V (40, 0, 1)"
+  (t, u)
+}
+
+test "testers are sent to the likeliest puzzle in doubt that nobody is holding" with scenarios {
+  with_server(() => {
+    editor = log_in_editor()
+    (t, u) = desk_with_doubts(editor)
+    (bob, cy) = (log_in("bob"), log_in("cy"))
+    expect claim_next(bob) == u
+    solve_next(cy, t, 45)
+    _ = answer(bob, u, minutes: 6)
+    solve_next(cy, u, 9)
+    easy = "U (6, 3, 0) P (8, 3, 0) Q (10, 3, 0)"
+    expect_report(editor, easy, "V (40, 0, 1)", "R (12, 0, 3) S (20, 0, 3) T (30, 0, 2)", 0)
+  })
+}
+
+test "doubt makes no difference once the section is full, or the setting is cleared"
+    with scenarios {
+  clears = each(false, true)
+  with_server(() => {
+    editor = log_in_editor()
+    (t, _) = desk_with_doubts(editor)
+    _ = if clears { editor.delete("/easy-section") } else { set_to(editor, places: 2) }
+    expect claim_next(log_in("bob")) == t
+  })
+}
+
+test "testers who claim at once are sent to different puzzles in doubt" with scenarios {
+  with_server(() => {
+    editor = log_in_editor()
+    (t, u) = desk_with_doubts(editor)
+    testers = [log_in("bob"), log_in("cy")]
+    given = simulate(only: [], () => tasks.map_index(2, at => claim_next(testers[at])))
+    expect given.sorted() == [t, u]
   })
 }
 

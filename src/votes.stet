@@ -41,6 +41,19 @@ pub fn short_by(counted: Map<Text, Votes>, setting: EasySetting) -> Int {
   max(setting.places - counted.count((_, votes) => votes.verdict() is :easy), 0)
 }
 
+// The lead of each puzzle that's in doubt, by id, for as long as more easy ones are needed.
+pub fn leads_in_doubt(state: State, so_far: Results, groups: [Group]) -> Map<Text, Int> {
+  var leads = Map<Text, Int>()
+  setting = state.easy_setting else return leads
+  counted = count(state, so_far, groups, setting)
+  if short_by(counted, setting) == 0 { return leads }
+  for id, votes in counted {
+    if votes.verdict() is :in_doubt { leads[id] = votes.lead() }
+  }
+
+  leads
+}
+
 // A measured tester, and how to put their times at the yardstick's pace.
 data Voter { solver: Solver, conversion: Conversion }
 
