@@ -1,11 +1,14 @@
+import random
 import tasks
 import server/scenarios { Reply, TestClient, anonymous, kill, start }
-import ./histories { state_after }
-import ./samples { first_cells, other_solution, rows, solution }
+import ./desk
+import ./histories { meet_fate, state_after }
+import ./samples { boxed, first_cells, other_solution, rows, solution }
 import ./scenes {
   answer, claim_next, log_in, log_in_editor, new_tester, puzzle_json, set_easy, tester_id,
   with_server,
 }
+import ./state { Assignment, Outcome, Puzzle, Tester }
 
 // Each title is a letter, and has a grid of its own. `other_solution` solves T too.
 const titles = "TPQRSUV"
@@ -276,4 +279,192 @@ test "a grade that's halfway between two hundredths is rounded as its vote is" {
   ])
   shown = report(state, EasySetting { yardstick_id: "ann", minutes: 10, places: 1 })
   expect shown.in_doubt[1].minutes == some(10.01)
+}
+
+// ## A slow model of the votes, and of who gets what
+
+data Attempt { tester: Text, puzzle: Text, outcome: Outcome }
+
+// `attempts` leaves out ambiguous puzzles.
+type Model { attempts: List<Attempt>, solves: List<Attempt> }
+
+fn Model.new(state: State) -> Model {
+  attempts = state.assignments.all().to_list().filter_map(((key, row)) => {
+    if state.ambiguities.has(key.1) { return none }
+    Attempt { tester: key.0, puzzle: row.puzzle_id, outcome: row.outcome }
+  })
+
+  Model { solves: attempts.filter(it => it.outcome is :solved(_)), attempts }
+}
+
+fn Model.shared(self, tester: Str) -> Int {
+  @solves.count(own => {
+    own.tester == tester and @solves.any(it => it.puzzle == own.puzzle and it.tester != tester)
+  })
+}
+
+// The testers and the puzzles that a chain leads to. Their ids differ.
+fn Model.linked_to(self, tester: Str) -> Set<Text> {
+  var found = Set<Text>(), size = 0
+  found.add(tester)
+  while found.size > size {
+    size = found.size
+    for it in @solves {
+      if found.has(it.tester) or found.has(it.puzzle) { found.extend([it.tester, it.puzzle]) }
+    }
+  }
+
+  found
+}
+
+// Each tester's slowness, as the running order has it before it's rounded.
+fn slowness_in(state: State) -> Map<Text, F64> {
+  var slowness = Map<Text, F64>()
+  for group in chains.find_groups(results.gather(state).solvers) {
+    for at, score in grading.grade(group).slowness {
+      slowness[group.solvers[at].id] = (F64(score) / 1_000_000_000.0).exp()
+    }
+  }
+
+  slowness
+}
+
+// Each puzzle's list and its votes for and against, by id.
+fn Model.judge(self, state: State, setting: EasySetting) -> Map<Text, (Verdict, Int, Int)> {
+  (slowness, group) = (slowness_in(state), @linked_to(setting.yardstick_id))
+  var judged = Map<Text, (Verdict, Int, Int)>()
+  for (id, puzzle) in state.puzzles.all().to_list() {
+    if puzzle.is_withdrawn or state.is_ambiguous(puzzle) { continue }
+    var pro = 0, con = 0
+    for it in @attempts.filter(it => it.puzzle == id) {
+      if it.outcome is :wrong(_) | :gave_up { con += 1 }
+      :solved(minutes) = it.outcome else continue
+      if group.has(it.tester) and @shared(it.tester) >= 3 and @shared(setting.yardstick_id) >= 3 {
+        hers = slowness.get(setting.yardstick_id) else panic("she's measured")
+        theirs = slowness.get(it.tester) else panic("they're measured")
+        hundredths = (F64(minutes.units) * hers / theirs + 0.000_1).round()
+        if hundredths <= F64(setting.minutes.units) { pro += 1 } else { con += 1 }
+      }
+    }
+
+    list: Verdict = if pro > 2 and pro > con + 1 {
+      :easy
+    } else if con > pro + 1 {
+      :not_easy
+    } else {
+      :in_doubt
+    }
+
+    judged[id] = (list, pro, con)
+  }
+
+  judged
+}
+
+// Returns none where the setting shouldn't affect the choice.
+fn Model.choice_for(self, state: State, tester: Str) -> Text? {
+  setting = try state.easy_setting
+  judged = @judge(state, setting)
+  if @shared(tester) < 3 or judged.count((_, it) => it.0 is :easy) >= setting.places { return none }
+
+  allowed =
+    judged.keys().filter(id => not state.assignments.has((tester, state.puzzle(id).fingerprint)))
+  group = @linked_to(tester)
+  if @solves.any(it => allowed.has(it.puzzle) and not group.has(it.puzzle)) { return none }
+
+  allowed.min_by(id => {
+    (list, pro, con) = judged.get(id) else panic("it's allowed")
+    had = @attempts.filter(it => it.puzzle == id)
+    is_held = had.any(it => it.outcome is :open)
+    rank = if had.is_empty() { 1 } else if list != :in_doubt { 4 } else if is_held { 3 } else { 2 }
+    (rank, if rank == 4 { 0 } else { con - pro }, had.size, @solves.count(it => it.puzzle == id))
+  })
+}
+
+fn verdicts(shown: Report) -> Map<Text, (Verdict, Int, Int)> {
+  var found = Map<Text, (Verdict, Int, Int)>()
+  for (verdict, list) in [
+    (Verdict.easy, shown.easy),
+    (Verdict.in_doubt, shown.in_doubt),
+    (Verdict.not_easy, shown.not_easy),
+  ] {
+    for puzzle in list {
+      expect not found.has(puzzle.id)
+      found[puzzle.id] = (verdict, puzzle.in_favor, puzzle.against)
+    }
+  }
+
+  found
+}
+
+// The tester returns the puzzle that they hold, or else claims one.
+fn take_turn(edit state: State, tester: Str, edit rng: random.Rng) {
+  if desk.open_claim(state, tester) is some(puzzle_id) {
+    minutes = Minutes.units(100 * (1 + rng.below(8)))
+    outcome: Outcome = match rng.below(12) {
+      0 => :gave_up
+      1 => :wrong(minutes)
+      else => :solved(minutes)
+    }
+
+    key = (copy tester, state.puzzle(puzzle_id).fingerprint)
+    return state.save_assignment(key, Assignment { puzzle_id, outcome })
+  }
+
+  var unset = copy state
+  unset.easy_setting = none
+  expected = Model(state).choice_for(state, tester) else given_to(edit unset, tester)
+  expect given_to(edit state, tester) == expected
+}
+
+fn given_to(edit state: State, tester: Str) -> Text? {
+  desk.hand_out(edit state, tester) catch error.Error { status: 409, .. } { none }
+}
+
+fn with_times_multiplied(take state: State, tester: Str, factor: Int) -> State {
+  for (key, row) in state.assignments.all().under(tester).to_list() {
+    :solved(minutes) = row.outcome else continue
+    outcome = Outcome.solved(Minutes.units(minutes.units * factor))
+    state.save_assignment(key, Assignment { ..row, outcome })
+  }
+
+  state
+}
+
+// Some of the uploads are copies. A run has to be long for anyone to be measured, so its steps come
+// from a seed.
+test "over any run, the report and each claim agree with the model" (seed: u64) {
+  set_time_limit(120s)
+  var rng = random.new(seed), state = State()
+  names = ["ann", "bo", "cy", "di", "ed"]
+  for name in names { state.testers.put(name, Tester { name }) }
+  for step in 0..120 {
+    tester = names[rng.below(names.size)]
+    match if step < 7 { 0 } else { rng.below(24) } {
+      0 => state.puzzles.put(
+        step.zero_pad(3),
+        Puzzle("A puzzle", boxed(first_cells(rng.below(16)))),
+      )
+      1 | 2 => {
+        (minutes, places) = (Minutes.units(100 * (2 + rng.below(7))), 1 + rng.below(4))
+        state.easy_setting = EasySetting { yardstick_id: tester, minutes, places }
+      }
+      3 => match rng.below(4) {
+        0 => meet_fate(edit state, rng.below(7).zero_pad(3), :withdrawn)
+        1 => meet_fate(edit state, rng.below(7).zero_pad(3), :ambiguous)
+        else => state.easy_setting = none
+      }
+      else => take_turn(edit state, tester, edit rng)
+    }
+
+    setting = state.easy_setting else continue
+    if step % 10 != 9 { continue }
+    (shown, judged) = (report(state, setting), Model(state).judge(state, setting))
+    expect verdicts(shown) == judged
+    expect shown.short_by == max(setting.places - shown.easy.size, 0)
+    if tester != setting.yardstick_id {
+      slowed = with_times_multiplied(copy state, tester, 2 + rng.below(9))
+      expect verdicts(report(slowed, setting)) == judged
+    }
+  }
 }
