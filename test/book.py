@@ -1,6 +1,7 @@
 #!/usr/bin/env python3
 """Sends the largest puzzle that's allowed through the built server. Then has testers of very
-different speeds work through a book at once, and checks that the order is close to the truth.
+different speeds work through a book at once, and checks that the order is close to the truth,
+and that the puzzles that are called easy are so.
 
 To time a larger desk, set PUZZLES, TESTERS and TURNS (the number of puzzles for each tester).
 """
@@ -77,8 +78,24 @@ def grade_a_book(editor, rng):
             assert call(token, "POST", f"/claims/{id}/answer", sent) == {"valid": True}
 
     tokens = [add_tester(editor, f"tester{number}") for number in range(TESTERS)]
+
+    # The easy section stays short, so every claim counts the votes. Its yardstick's slowness is 1.
+    ids = {tester["name"]: tester["id"] for tester in call(editor, "GET", "/testers")["testers"]}
+    setting = {"tester": ids["tester0"], "minutes": 12, "places": 1000}
+    call(editor, "PUT", "/easy-section", setting)
     with ThreadPoolExecutor(12) as pool:
         list(pool.map(work, range(TESTERS), tokens))
+
+    report = call(editor, "PUT", "/easy-section", setting)
+    assert report == call(editor, "GET", "/easy-section")
+    easy, in_doubt, not_easy = (
+        [true_minutes[puzzle["id"]] for puzzle in report[name]]
+        for name in ["easy", "in_doubt", "not_easy"]
+    )
+    print(f"{len(easy)} easy, up to {max(easy):.1f} minutes, and {len(in_doubt)} in doubt")
+    assert len(easy + in_doubt + not_easy) == PUZZLES
+    assert max(easy) < 12 * 1.25
+    assert sum(t < 10 for t in easy) > 0.9 * sum(t < 10 for t in true_minutes.values())
 
     [group] = call(editor, "GET", "/running-order")["groups"]
     assert len(group["puzzles"]) == PUZZLES
@@ -86,6 +103,7 @@ def grade_a_book(editor, rng):
     agreement = rank_correlation([puzzle["id"] for puzzle in group["puzzles"]], true_minutes)
     print(f"rank correlation with the truth: {agreement:.3f}")
     assert agreement > 0.95
+    call(editor, "DELETE", "/easy-section")
     call(editor, "GET", "/puzzles?limit=500")
     call(editor, "GET", "/testers")
 
