@@ -92,6 +92,12 @@ pub fn find_groups(solvers: [Solver]) -> List<Group> {
 
 // The tester's group and their position in it, or none if they've solved nothing.
 pub fn find_tester(groups: [Group], tester_id: Str) -> (read Group, Size)? {
+  claim if result is some((group, at)) {
+    at < group.solvers.size
+      and group.solvers[at].id == tester_id
+      and any listed in groups { identical(listed, group) }
+  }
+
   for group in groups {
     if group.solvers.find_where(solver => solver.id == tester_id) is some(at) { return (group, at) }
   }
@@ -219,6 +225,10 @@ spec fn only_touches_last(groups: [Group], solver: Solver) -> Bool {
 
 pub spec fn is_grouped(groups: [Group], id: Text) -> Bool {
   any group in groups { group.puzzles.has(id) }
+}
+
+pub spec fn Group.has_tester(self, tester_id: Str) -> Bool {
+  any solver in @solvers { solver.id == tester_id }
 }
 
 // No puzzle is in two groups, so no chain leads from one to another.

@@ -27,6 +27,12 @@ pub fn choose(offers: [Offer], shared_puzzles: Int) -> Offer? {
     chosen.solves > 0 and not chosen.is_in_own_group
   }
 
+  claim if result is some(chosen)
+      and shared_puzzles >= 3
+      and not offers.any(offer => offer.solves > 0 and not offer.is_in_own_group) {
+    every offer in offers { not is_more_wanted(offer, chosen) }
+  }
+
   offers.min_by(offer => (priority(offer, shared_puzzles), offer.handed_out, offer.solves))
 }
 
@@ -43,4 +49,13 @@ fn priority(offer: Offer, shared_puzzles: Int) -> (Int, Int) {
   if offer.handed_out == 0 { return (1, 0) }
   lead = offer.lead_in_doubt else return (4, 0)
   (if offer.is_held { 3 } else { 2 }, -lead)
+}
+
+// A fresh puzzle beats any other, and one in doubt beats one that isn't. Of two in doubt, one that
+// nobody is holding wins, and then the higher lead.
+spec fn is_more_wanted(a: Offer, b: Offer) -> Bool {
+  if a.handed_out == 0 or b.handed_out == 0 { return b.handed_out != 0 }
+  own = a.lead_in_doubt else return false
+  other = b.lead_in_doubt else return true
+  if a.is_held == b.is_held { own > other } else { b.is_held }
 }

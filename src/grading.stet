@@ -77,6 +77,8 @@ pub fn rounded_half_up(score: Score) -> Hundredths? { amount_of(score + shortfal
 // This is the same fit as in `grade`, but with each solver's times in units of their first. So
 // multiplying those times changes nothing that the fit is given, and can't even tip a rounding.
 pub fn conversions_to(group: Group, yardstick: Size) -> Map<Text, Conversion> {
+  claim every id, _ in result { group.has_tester(id) }
+
   slowness = fit_slowness(readings_of(group, first_time), group.puzzles.size)
   own_pace = slowness[yardstick] + score_of(first_time(group.solvers[yardstick]))
   var conversions = Map<Text, Conversion>()

@@ -3,10 +3,10 @@
 import ./chains { Group, Solver }
 import ./choosing { wanted_shared_puzzles }
 import ./grading { Conversion }
-import ./results { Results }
+import ./results { has_solved, Results, solve_count }
 import ./state { EasySetting, Minutes, State }
 
-pub data Votes { in_favor: Int, against: Int }
+pub data Votes { in_favor: Size, against: Size }
 pub type Verdict = easy | in_doubt | not_easy
 
 pub fn Votes.lead(self) -> Int { @in_favor - @against }
@@ -23,6 +23,17 @@ pub fn count(
   groups: [Group],
   setting: EasySetting,
 ) -> Map<Text, Votes> {
+  claim every id: Text { result.has(id) == is_judged(state, id) }
+  claim every id, votes in result {
+    votes.in_favor == measured_testers(so_far, groups, setting.yardstick_id)
+      .count(voter => voter.solved_within(id, setting.minutes))
+  }
+
+  claim every id, votes in result { votes.against >= so_far.tally(id).failures }
+  claim if state.has_own_keys() and results.are_the_solvers(state, so_far.solvers) {
+    every id, votes in result { votes.in_favor <= solve_count(state, id) }
+  }
+
   voters = measured_testers(so_far, groups, setting.yardstick_id)
   var counted = Map<Text, Votes>()
   for id in state.puzzles.all().keys() {
@@ -30,6 +41,7 @@ pub fn count(
     if puzzle.is_withdrawn or state.is_ambiguous(puzzle) { continue }
     solves = voters.count(voter => voter.solver.times.has(id))
     in_favor = voters.count(voter => voter.solved_within(id, setting.minutes))
+    proof one_vote_for_each_solve(state, voters, id)
     counted[id] = Votes { in_favor, against: solves - in_favor + so_far.tally(id).failures }
   }
 
@@ -37,8 +49,8 @@ pub fn count(
 }
 
 // How many more easy puzzles the editor needs.
-pub fn short_by(counted: Map<Text, Votes>, setting: EasySetting) -> Int {
-  max(setting.places - counted.count((_, votes) => votes.verdict() is :easy), 0)
+pub fn short_by(setting: EasySetting, easy_count: Size) -> Int {
+  max(setting.places - easy_count, 0)
 }
 
 // The lead of each puzzle that's in doubt, by id, for as long as more easy ones are needed.
@@ -46,7 +58,8 @@ pub fn leads_in_doubt(state: State, so_far: Results, groups: [Group]) -> Map<Tex
   var leads = Map<Text, Int>()
   setting = state.easy_setting else return leads
   counted = count(state, so_far, groups, setting)
-  if short_by(counted, setting) == 0 { return leads }
+  easy_count = counted.count((_, votes) => votes.verdict() is :easy)
+  if short_by(setting, easy_count) == 0 { return leads }
   for id, votes in counted {
     if votes.verdict() is :in_doubt { leads[id] = votes.lead() }
   }
@@ -55,15 +68,33 @@ pub fn leads_in_doubt(state: State, so_far: Results, groups: [Group]) -> Map<Tex
 }
 
 // A measured tester, and how to put their times at the yardstick's pace.
-data Voter { solver: Solver, conversion: Conversion }
+pub data Voter { solver: Solver, conversion: Conversion }
 
-fn Voter.solved_within(self, puzzle_id: Str, limit: Minutes) -> Bool {
+pub fn Voter.solved_within(self, puzzle_id: Str, limit: Minutes) -> Bool {
+  claim result
+    == (@solver.times.get(puzzle_id) is some(taken)
+      and @conversion.apply(taken) is some(at_pace)
+      and at_pace.units <= limit.units)
+
   minutes = @solver.times.get(puzzle_id) else return false
   @conversion.apply(minutes) is some(paced) and paced.units <= limit.units
 }
 
 // Nobody can be put at the yardstick's pace until she's measured herself.
-fn measured_testers(so_far: Results, groups: [Group], yardstick_id: Str) -> List<Voter> {
+pub fn measured_testers(so_far: Results, groups: [Group], yardstick_id: Str) -> List<Voter> {
+  claim if so_far.solvers.all_distinct(solver => solver.id) {
+    result.all_distinct(voter => voter.solver.id)
+  }
+
+  claim every voter in result {
+    so_far.shared_puzzles(voter.solver.id) >= 3
+      and so_far.shared_puzzles(yardstick_id) >= 3
+      and (any solver in so_far.solvers { identical(solver, voter.solver) })
+      and any group in groups {
+        group.has_tester(yardstick_id) and group.has_tester(voter.solver.id)
+      }
+  }
+
   if so_far.shared_puzzles(yardstick_id) < wanted_shared_puzzles { return [] }
   (group, at) = chains.find_tester(groups, yardstick_id) else panic("every solver is in a group")
   conversions = grading.conversions_to(group, at)
@@ -72,4 +103,63 @@ fn measured_testers(so_far: Results, groups: [Group], yardstick_id: Str) -> List
     if so_far.shared_puzzles(solver.id) < wanted_shared_puzzles { return none }
     Voter { solver, conversion }
   })
+}
+
+// ## Terms for the claims
+
+pub spec fn is_judged(state: State, id: Str) -> Bool {
+  state.puzzles.row(id) is some(puzzle)
+    and not puzzle.is_withdrawn
+    and state.ambiguities.row(puzzle.fingerprint) is none
+}
+
+// They're different testers, with their stored times, and each shares three solved puzzles.
+pub spec fn are_measured(state: State, voters: [Voter]) -> Bool {
+  are_on_record(state, voters) and every voter in voters {
+    voter.solver.times.count((id, _) => solve_count(state, id) > 1) >= 3
+  }
+}
+
+spec fn are_on_record(state: State, voters: [Voter]) -> Bool {
+  voters.all_distinct(voter => voter.solver.id)
+    and every voter in voters { results.has_stored_times(state, voter.solver) }
+}
+
+pub proof fn voters_are_measured(
+  state: State,
+  so_far: Results,
+  groups: [Group],
+  yardstick_id: Str,
+) {
+  claim if results.are_the_solvers(state, so_far.solvers) and so_far.has_the_tallies(state) {
+    are_measured(state, measured_testers(so_far, groups, yardstick_id))
+  }
+}
+
+proof fn one_vote_for_each_solve(state: State, voters: [Voter], id: Text) {
+  claim if state.has_own_keys() and are_on_record(state, voters) {
+    voters.count(voter => voter.solver.times.has(id)) <= solve_count(state, id)
+  }
+
+  if not (state.has_own_keys() and are_on_record(state, voters)) { return }
+  spec solved = state.testers.entries().filter(((tester_id, _)) => has_solved(state, tester_id, id))
+  spec solver_ids = solved.map(((tester_id, _)) => tester_id)
+  prove every voter in voters {
+    if voter.solver.times.has(id) {
+      state.testers.row(voter.solver.id) is not none and has_solved(state, voter.solver.id, id)
+    }
+  }
+
+  prove every tester: Text {
+    if state.testers.row(tester) is not none and has_solved(state, tester, id) {
+      solver_ids.has(tester)
+    }
+  }
+
+  prove voters.filter(voter => voter.solver.times.has(id)).all_distinct(voter => voter.solver.id)
+  pigeonhole(
+    voters.filter(voter => voter.solver.times.has(id)),
+    voter => voter.solver.id,
+    solver_ids,
+  )
 }
