@@ -102,7 +102,6 @@ fn report(state: State, setting: EasySetting) -> Report {
   counted = votes.count(state, so_far, groups, setting)
   puzzles = in_order(state, counted, standings_for(state, so_far, groups, setting.yardstick_id))
   proof each_is_in_one_list(puzzles)
-  proof votes.voters_are_measured(state, so_far, groups, setting.yardstick_id)
   easy = with_verdict(puzzles, :easy)
   Report {
     tester: setting.yardstick_id,

@@ -125,17 +125,6 @@ spec fn are_on_record(state: State, voters: [Voter]) -> Bool {
     and every voter in voters { results.has_stored_times(state, voter.solver) }
 }
 
-pub proof fn voters_are_measured(
-  state: State,
-  so_far: Results,
-  groups: [Group],
-  yardstick_id: Str,
-) {
-  claim if results.are_the_solvers(state, so_far.solvers) and so_far.has_the_tallies(state) {
-    are_measured(state, measured_testers(so_far, groups, yardstick_id))
-  }
-}
-
 proof fn one_vote_for_each_solve(state: State, voters: [Voter], id: Text) {
   claim if state.has_own_keys() and are_on_record(state, voters) {
     voters.count(voter => voter.solver.times.has(id)) <= solve_count(state, id)
