@@ -1,7 +1,8 @@
 # Puzzle Test Solving Desk
 
 An HTTP service that sends number grid puzzles to test solvers, checks their answers, and proposes a
-running order from gentle to hard, after allowing for each solver's speed.
+running order from gentle to hard, after allowing for each solver's speed. It also tells the editor
+which puzzles are safely easy.
 
 ## Running it
 
@@ -48,12 +49,54 @@ up to 100, lists its cells as `[row, column]`, counted from 0. Regions may overl
 | Editor | `GET /puzzles/:id` | Shows a puzzle, its solution, each attempt, and any other solution that was found |
 | Editor | `DELETE /puzzles/:id` | Withdraws a puzzle |
 | Editor | `GET /running-order` | Grades the puzzles and puts them in order |
+| Editor | `PUT /easy-section` | Takes a `tester`, `minutes` and `places`, and replies as GET does |
+| Editor | `GET /easy-section` | Says which puzzles are safely easy, or gets 404 if there's no setting |
+| Editor | `DELETE /easy-section` | Clears the setting |
 | Tester | `POST /claims` | Gets a puzzle, or 409 `already_claimed` or `none_left` |
 | Tester | `GET /claims/current` | Shows that puzzle again |
 | Tester | `POST /claims/:id/answer` | Takes an `answer` and `minutes` (0.01 to 100,000, to two places), and says whether it's `valid` |
 | Tester | `POST /claims/:id/give-up` | Returns the puzzle unsolved |
 
 Send an `idempotency-key` header to make a claim, an answer or an upload safe to repeat.
+
+## The easy section
+
+The editor names a *yardstick*, who is the tester most like her readers, dismissed or not. She also
+gives the most `minutes` that an easy puzzle should take the yardstick, and how many `places` she
+has to fill (1 to 1,000). To go on from the example above:
+
+```sh
+yardstick=$(call $editor /testers | sed 's/.*"id":"\([^"]*\)".*/\1/')
+call $editor /easy-section -X PUT --json '{"tester": "'$yardstick'", "minutes": 10, "places": 30}'
+```
+
+```json
+{"tester": "…", "minutes": 10.00, "places": 30, "short_by": 30,
+ "easy": [],
+ "in_doubt": [{"id": "…", "title": "Warm-up", "for": 0, "against": 0, "minutes": 3.50}],
+ "not_easy": []}
+```
+
+Ann's solve has no vote yet, because she isn't *measured*. A tester is measured once they're in the
+yardstick's group and share three solved puzzles with others, and no solve has a vote until the
+yardstick is. A measured tester's time is then put at her pace, and rounded to two places. At or
+under `minutes` it's a vote `for` the puzzle, and otherwise `against`. Anyone's wrong answer or
+give-up is a vote against. A puzzle's *lead* is its votes for, less its votes against.
+
+| List | A puzzle is in it with |
+|-|-|
+| `easy` | at least three votes for, and a lead of at least 2 |
+| `not_easy` | a lead of -2 or less |
+| `in_doubt` | anything else |
+
+So **two testers can never make a puzzle easy.** Copies are judged separately, withdrawn and
+ambiguous puzzles aren't listed, and a verdict can change with each new result or setting.
+
+`short_by` is how many more easy puzzles are needed. A puzzle's `minutes` is its grade at the
+yardstick's pace, or null if it isn't in her group or is too large to write. Each list has her
+group's puzzles first, as in the running order, and then the rest in order of upload.
+
+This release opens an earlier one's data, but an earlier one won't open data that has a setting.
 
 ## A grid that's uploaded again
 
@@ -89,6 +132,11 @@ A tester gets, in order of preference:
 2. a puzzle that someone else has solved, until they share three
 3. the puzzle that has been handed out least. But until they share three, they aren't given an
    untried copy of a grid in place of a copy that someone has had.
+
+While the easy section is short, the third step is different for a tester who shares three. They get
+a puzzle that has never been handed out, then one in doubt that nobody is holding, then one in doubt
+that somebody is, and then any other. Among those in doubt the highest lead comes first, and ties go
+to the one that has been handed out least.
 
 A time is taken to be the puzzle's difficulty multiplied by the tester's slowness. The two are
 separated by medians: each is a median of its own times once the other is taken out, and together
@@ -134,7 +182,16 @@ that of data that was edited by other means.
   request at a time, and of the functions that those three handlers call. For `POST /claims` it's
   only tested.
 - **Choosing.** If any puzzle on offer would join a tester to another group, such a puzzle is
-  chosen. Working out which puzzles would do that is only tested, against a model.
+  chosen. Otherwise a tester who shares three gets a fresh puzzle before one in doubt, an unheld one
+  before a held one, and then the highest lead. Working out which puzzles join, are in doubt or are
+  held, and whether the section is short, is only tested, against models. What "No grid twice" says
+  of who may have which puzzle holds whatever the easy section's setting is.
+- **The easy section.** Each puzzle that's neither withdrawn nor ambiguous is in exactly one list,
+  the one that its `for` and `against` call for, and `short_by` follows from `easy`. An easy puzzle
+  has stored solves by three different measured testers, whose times are within the limit once
+  they're converted. Whatever the paces, it has at least three solves, and two more solves than
+  failures. That a converted time is the yardstick's pace is only tested, and so is that every vote
+  is counted. These proofs also stop at the value that's turned into JSON.
 - A median has at most half of its values on either side.
 
 The compiler checks that a stored solution can only be read with the editor's credentials, and that
@@ -144,7 +201,8 @@ That a puzzle is ambiguous isn't kept secret. A mark changes which puzzles link 
 puzzle that a tester gets next can hint at whether their own valid answer was the editor's.
 
 ### Checked on every write
-Only the editor changes puzzles and testers, and a tester has at most one puzzle open.
+Only the editor changes puzzles, testers and the easy section's setting, a yardstick is always a
+tester, and a tester has at most one puzzle open.
 
 ### Only tested
 - The grades. With steady testers the true difficulties are found, slowing one tester down moves no
@@ -153,6 +211,8 @@ Only the editor changes puzzles and testers, and a tester has at most one puzzle
 - That testers who solve everything they're given end in one group, even if the book has copies.
 - The rest of the running order: that a harder grade never shows as fewer minutes, ties, the order
   of the groups, their lists of testers, the titles, and why a puzzle is unranked.
+- That multiplying one tester's times moves no time at another's pace, even by a hundredth, and so
+  changes no verdict. Also the order of the easy section's lists, and their titles and `minutes`.
 - That an upload saves the grid and the solution that were sent.
 - That uploads mark a grid exactly when two of them disagree, and what the mark then shows, against
   a model.
@@ -165,6 +225,7 @@ Only the editor changes puzzles and testers, and a tester has at most one puzzle
   that accepted answers survive crashes, power failures and a full disk.
 
 Each claim looks at every attempt so far. With 1,000 puzzles, 48 testers and 12,000 attempts, the
-slowest request took 0.2 s while 12 testers called at once. The desk isn't built for hundreds of
+slowest request took 0.2 s while 12 testers called at once. With the easy section set, a claim also
+works out the testers' paces, and the slowest took 0.6 s. The desk isn't built for hundreds of
 thousands of attempts. An upload looks at every earlier copy of its grid, and takes about 0.1 s with
 1,000 copies of the largest.
