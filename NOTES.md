@@ -1,13 +1,14 @@
 # Notes
 
 ## Open questions
-- Is a dismissed tester still holding the puzzle that they never returned? For now they are, since a
-  claim has no deadline. So while that puzzle is in doubt, it waits behind those in doubt that
-  nobody is holding. The desk could instead count only the claims that can still be returned.
+- May a tester ever get back a puzzle that was taken from them, as when they only lost their
+  printout? The ticket says that the claim "counts for nothing", but they've seen the grid, and rule
+  2 says never twice. So for now they get neither it nor a copy of it, and are told `none_left` if
+  there's nothing else. For a lost printout, `GET /claims/current` shows the puzzle again.
 
 ## Rules that must always hold
 1. A tester never sees a solution: neither the editor's, nor one that another tester found.
-2. A tester never gets the same grid twice, even rotated or mirrored.
+2. A tester never gets the same grid twice, even rotated or mirrored, or after it was taken back.
 3. An answer is accepted exactly when it keeps the clues, and every row, column and marked region
    holds every number once.
 4. A grid is marked ambiguous, for good, by a valid answer that differs from the editor's, or by an
@@ -28,6 +29,8 @@
     yardstick.
 13. The easy section's setting never changes which puzzles a tester may be given, only which comes
     first.
+14. Taking a puzzle back changes no returned result, grade or verdict.
+15. A claim is either returned or taken back, and never both.
 
 ## Other rules
 - There is one desk, and only the editor creates accounts, since someone with two could get a grid
@@ -41,6 +44,11 @@
   different counts. So the same solution sent twice marks it, unless that's just as symmetrical.
 - A tester holds one puzzle at a time, with no deadline, and isn't shown its title. Several testers
   may hold the same puzzle.
+- The editor may take a puzzle back, and dismissing a tester does so too. Apart from rule 2, that
+  claim then counts for nothing, and a late answer isn't looked at, so it can't mark a grid.
+- A tester who was dismissed under an earlier release keeps their puzzle until the editor takes it
+  back. Dismissing them again does that too.
+- A puzzle is taken back by the id that the tester was given. A copy's id gets 404.
 - A tester gets one answer for each puzzle, right or wrong. Only an answer of the wrong shape, or
   with bad minutes, may be sent again. They aren't told whether a valid answer was the editor's,
   though their next puzzle may hint at it.
@@ -52,7 +60,8 @@
 - An ambiguous puzzle is no longer handed out, is `unranked`, and its times aren't used.
 - A withdrawn puzzle is no longer handed out and isn't in the running order. Its times still measure
   and link its testers, and so do a dismissed tester's. Neither step can be undone.
-- A tester who holds a puzzle when it's withdrawn or found ambiguous may still return it.
+- A tester who holds a puzzle when it's withdrawn or found ambiguous may still return it, until
+  it's taken back.
 - Groups are listed largest first, and puzzles with exactly the same grade in order of upload.
 - The editor says where "easy" ends, by the easy section's setting, and the desk judges each puzzle.
 - At the yardstick's pace, a time that's halfway between two hundredths is rounded up, and one
