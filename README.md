@@ -41,7 +41,7 @@ up to 100, lists its cells as `[row, column]`, counted from 0. Regions may overl
 |-|-|-|
 | Anyone | `POST /login` | Takes `name` and `password`, and returns a bearer `token`, which `POST /logout` ends |
 | Both | `POST /password` | Takes `old_password` and `new_password`, and returns a new `token` |
-| Editor | `POST /testers`, `GET /testers` | Adds a tester with a `name` and `password`, or lists them |
+| Editor | `POST /testers`, `GET /testers` | Adds a tester with a `name` and `password`, or lists them, each with the id of the puzzle that they're `holding`, or null |
 | Editor | `PUT /testers/:id/password` | Gives a tester a new `password` |
 | Editor | `DELETE /testers/:id` | Dismisses a tester |
 | Editor | `POST /puzzles` | Uploads a `title`, `clues`, `regions` and `solution` |

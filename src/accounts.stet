@@ -7,6 +7,7 @@ import server/http { Anyone, Created, NoLimit, Reply, Request, Response, SignedI
 import server/members
 import server/verbs { Verbs }
 import ./access { Editor }
+import ./desk
 import ./state { database, editor_role, Tester }
 
 pub fn add_routes(edit router: http.Router<Text>) {
@@ -66,7 +67,10 @@ fn change_password(caller: SignedIn<Text>, request: Request, sent: PasswordChang
 }
 
 data NewTester is Json { name: Text, password: Text }
-data TesterView is Json { id: Text, name: Text, dismissed: Bool = false }
+
+// Only the roster has `holding`, which is a puzzle's id or null.
+data TesterView { id: Text, name: Text, dismissed: Bool = false, holding: Text?? = none }
+TesterView is Json { writes_null = true }
 
 fn add_tester(editor: Editor, request: Request, new: NewTester) -> Response {
   password = members.hash_password(new.password, database)
@@ -80,11 +84,14 @@ fn add_tester(editor: Editor, request: Request, new: NewTester) -> Response {
 data Roster is Json { testers: List<TesterView> }
 
 fn list_testers(_: Editor, request: Request) -> Roster {
-  rows = database.read(request, state => state.testers.all().to_list())
+  rows = database.read(request, state => {
+    state.testers.all().to_list().map(((id, tester)) => (id, tester, desk.open_claim(state, id)))
+  })
+
   accounts = database.members()
-  testers = rows.map(((id, tester)) => {
+  testers = rows.map(((id, tester, held)) => {
     account = accounts.get(id) else panic("accounts are never removed")
-    TesterView { id, name: tester.name, dismissed: account.disabled }
+    TesterView { id, name: tester.name, dismissed: account.disabled, holding: some(held) }
   })
 
   Roster { testers: testers.sorted_by(tester => tester.name[..]) }

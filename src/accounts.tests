@@ -1,8 +1,8 @@
 import server/scenarios { TestClient, anonymous, kill, power_loss, start }
 import ./samples { loose_clues, rows, solution }
 import ./scenes {
-  add_puzzle, answer, claim_next, new_tester, credentials, log_in_editor, restart_with_editor,
-  with_server,
+  add_puzzle, answer, claim_next, new_tester, credentials, holding, log_in_editor,
+  restart_with_editor, with_server,
 }
 
 test "only the editor adds testers, and a name is used once" with scenarios {
@@ -21,6 +21,23 @@ test "a tester's account survives a crash" with scenarios {
     kill()
     start([])
     expect anonymous().post("/login", credentials("ann")).status() == 200
+  })
+}
+
+test "the roster shows the puzzle that each tester holds, until they return it" with scenarios {
+  with_server(() => {
+    editor = log_in_editor()
+    (puzzle, ann) = (add_puzzle(editor, loose_clues), new_tester(editor, "ann"))
+    added = editor.post("/testers", credentials("bo"))
+    bo = json.object().put("id", added.text_at("id")).put("name", "bo").put("dismissed", false)
+    expect added.body == bo.finish()
+
+    expect claim_next(ann) == puzzle
+    expect holding(editor, "ann") == puzzle
+    expect editor.get("/testers").json_at("testers.1.holding") == "null"
+
+    _ = answer(ann, puzzle)
+    expect holding(editor, "ann") is none
   })
 }
 

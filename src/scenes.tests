@@ -29,13 +29,23 @@ pub fn new_tester(editor: TestClient, name: Str) -> TestClient {
   log_in(name)
 }
 
-pub fn tester_id(editor: TestClient, name: Str) -> Text {
-  roster = editor.get("/testers")
+fn place_in(roster: Reply, name: Str) -> Int {
   for at in 0..roster.int_at("testers.size") {
-    if roster.text_at("testers.{at}.name") == name { return roster.text_at("testers.{at}.id") }
+    if roster.text_at("testers.{at}.name") == name { return at }
   }
 
   panic("no such tester")
+}
+
+pub fn tester_id(editor: TestClient, name: Str) -> Text {
+  roster = editor.get("/testers")
+  roster.text_at("testers.{place_in(roster, name)}.id")
+}
+
+// The id of the puzzle that the roster says this tester holds.
+pub fn holding(editor: TestClient, name: Str) -> Text? {
+  roster = editor.get("/testers")
+  json.decode<Text?>(roster.json_at("testers.{place_in(roster, name)}.holding"))
 }
 
 pub fn set_easy(editor: TestClient, tester: Str, minutes: Str, places: Int) -> Reply {
