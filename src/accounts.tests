@@ -1,8 +1,8 @@
 import server/scenarios { TestClient, anonymous, kill, power_loss, start }
-import ./samples { loose_clues, rows, solution }
+import ./samples { loose_clues, other_solution, rotated, rows, solution }
 import ./scenes {
-  add_puzzle, answer, claim_next, new_tester, credentials, holding, log_in_editor,
-  restart_with_editor, with_server,
+  add_puzzle, answer, claim_next, new_tester, credentials, holding, log_in_editor, puzzle_json,
+  take_from, tester_id, restart_with_editor, with_server,
 }
 
 test "only the editor adds testers, and a name is used once" with scenarios {
@@ -82,6 +82,138 @@ test "changing a password takes the old one, and ends the old sessions" with sce
     expect editor.get("/puzzles").status() == 401
     expect editor.with_login(reply).get("/puzzles").status() == 200
     expect anonymous().post("/login", credentials("edith")).status() == 401
+  })
+}
+
+// ## Taking a puzzle back
+
+// `p` and `q` are the ids of two different grids, in order of upload.
+data Desk { editor: TestClient, ann: TestClient, bob: TestClient, cy: TestClient, p: Text, q: Text }
+
+fn once_ann_holds_p(scene: fn(Desk)) {
+  with_server(() => {
+    editor = log_in_editor()
+    [ann, bob, cy] = ["ann", "bob", "cy"].map(name => new_tester(editor, name)) else panic("three")
+    (p, q) = (add_puzzle(editor, loose_clues), add_puzzle(editor, "1... .... .... ...."))
+    expect claim_next(ann) == p
+    scene(Desk { editor, ann, bob, cy, p, q })
+  })
+}
+
+fn attempts(editor: TestClient, id: Str) -> Text { editor.get("/puzzles/{id}").json_at("attempts") }
+
+test "a puzzle that's taken back is as fresh as a new upload, even after a restart" with scenarios {
+  restarts = each(false, true)
+  once_ann_holds_p((Desk { editor, ann, bob, p, .. }) => {
+    expect holding(editor, "ann") == p and holding(editor, "bob") is none
+    expect take_from(editor, "ann", p).status() == 204
+    if restarts {
+      power_loss()
+      start([])
+    }
+
+    expect take_from(editor, "ann", p).status() == 404
+    expect holding(editor, "ann") is none
+    expect ann.get("/claims/current").status() == 404
+    expect attempts(editor, p) == "[]"
+    expect claim_next(bob) == p
+  })
+}
+
+test "a late answer or give-up gets 404, and records nothing" with scenarios {
+  once_ann_holds_p((Desk { editor, ann, p, .. }) => {
+    expect take_from(editor, "ann", p).status() == 204
+    for filled in [solution, other_solution, "1111 2222 3333 4444", "12 21"] {
+      expect answer(ann, p, filled).status() == 404
+    }
+
+    expect ann.post("/claims/{p}/give-up", "").status() == 404
+    expect attempts(editor, p) == "[]"
+    order = editor.get("/running-order")
+    expect order.text_at("unranked.0.id") == p
+    expect order.text_at("unranked.0.reason") == "not_yet_solved"
+  })
+}
+
+test "the tester may claim again at once, in the usual order" with scenarios {
+  once_ann_holds_p((Desk { editor, ann, bob, p, q, .. }) => {
+    expect claim_next(bob) == q and answer(bob, q, minutes: 5).status() == 200
+    expect take_from(editor, "ann", p).status() == 204
+    claimed = ann.post("/claims", "")
+    expect claimed.status() == 201 and claimed.text_at("id") == q
+  })
+}
+
+test "the tester has seen the grid, so they never get it again, or a copy" with scenarios {
+  once_ann_holds_p((Desk { editor, ann, p, q, .. }) => {
+    expect take_from(editor, "ann", p).status() == 204
+    turned = puzzle_json(rotated(rows(loose_clues)), rotated(rows(solution)))
+    expect editor.post("/puzzles", turned).status() == 201
+    expect claim_next(ann) == q
+
+    expect take_from(editor, "ann", p).status() == 404 and holding(editor, "ann") == q
+    expect take_from(editor, "ann", q).status() == 204
+    expect ann.post("/claims", "").text_at("error") == "none_left"
+  })
+}
+
+test "a puzzle that was returned can't be taken back, however it ended" with scenarios {
+  (filled, shown) = each(
+    (some(solution), `"solved","minutes":5.00`),
+    (some("1111 2222 3333 4444"), `"wrong","minutes":5.00`),
+    (none, `"gave_up"`),
+  )
+  once_ann_holds_p((Desk { editor, ann, p, .. }) => {
+    _ = if filled is some(sent) {
+      answer(ann, p, sent, 5)
+    } else {
+      ann.post("/claims/{p}/give-up", "")
+    }
+
+    refusal = take_from(editor, "ann", p)
+    expect refusal.status() == 409 and refusal.text_at("error") == "already_returned"
+    expect attempts(editor, p) == `[{"tester":"ann","outcome":` + shown + "}]"
+  })
+}
+
+test "only the editor takes back, and only the puzzle that the tester holds" with scenarios {
+  has_solved = each(false, true)
+  once_ann_holds_p((Desk { editor, ann, bob, p, q, .. }) => {
+    if has_solved { _ = answer(ann, p, minutes: 5) }
+    twin = add_puzzle(editor, loose_clues)
+    before = (editor.get("/testers").body, attempts(editor, p))
+
+    for id in [q, twin, "unknown"] { expect take_from(editor, "ann", id).status() == 404 }
+    expect take_from(editor, "bob", p).status() == 404
+    expect editor.delete("/testers/unknown/claims/{p}").status() == 404
+    path = "/testers/{tester_id(editor, "ann")}/claims/{p}"
+    for (caller, status) in [(ann, 403), (bob, 403), (anonymous(), 401)] {
+      expect caller.delete(path).status() == status
+    }
+
+    expect (editor.get("/testers").body, attempts(editor, p)) == before
+  })
+}
+
+test "a withdrawn puzzle can be taken back, and stays withdrawn" with scenarios {
+  once_ann_holds_p((Desk { editor, bob, p, q, .. }) => {
+    expect editor.delete("/puzzles/{p}").status() == 204
+    expect take_from(editor, "ann", p).status() == 204
+    expect editor.get("/puzzles/{p}").json_at("withdrawn") == "true"
+    expect claim_next(bob) == q
+  })
+}
+
+test "an ambiguous puzzle can be taken back from one of its holders, and keeps its mark"
+    with scenarios {
+  once_ann_holds_p((Desk { editor, bob, cy, p, q, .. }) => {
+    expect claim_next(bob) == q and claim_next(cy) == p
+    expect editor.post("/puzzles", puzzle_json(rows(loose_clues), rows(other_solution))).status()
+      == 201
+    expect holding(editor, "ann") == p
+    expect take_from(editor, "ann", p).status() == 204
+    expect editor.get("/puzzles/{p}").json_at("ambiguous") == "true"
+    expect attempts(editor, p) == `[{"tester":"cy","outcome":"open"}]`
   })
 }
 

@@ -6,7 +6,7 @@ pub const wanted_shared_puzzles = 3
 // A puzzle that this tester may be given.
 pub data Offer {
   puzzle_id: Text,
-  handed_out: Int,             // how many testers have been given it, however that ended
+  handed_out: Int,             // how many testers have been given it, unless it was taken back
   solves: Int,                 // how many of them solved it
   is_in_own_group: Bool,       // a chain of testers already connects it to this one
   is_spare_copy: Bool,         // nobody has had it, but someone has had a copy that's also on offer

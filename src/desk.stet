@@ -1,4 +1,5 @@
-// What happens to the stored data when a tester claims a puzzle, and when they return it.
+// What happens to the stored data when a tester claims a puzzle, and when they return it or the
+// editor takes it back.
 import error
 import ./access
 import ./chains
@@ -182,11 +183,30 @@ pub fn give_up(edit state: State, tester_id: Str, puzzle_id: Str) {
   state.save_assignment(key, Assignment { puzzle_id, outcome: :gave_up })
 }
 
-// A puzzle that this tester was never given gets 404, as if it didn't exist.
+// The tester has seen the grid, so they still can't be given it again.
+pub fn take_back(edit state: State, tester_id: Str, puzzle_id: Str) {
+  claim succeeds == holds(old state, tester_id, puzzle_id)
+  claim if succeeds {
+    saves_only(old state, state, tester_id, puzzle_id, :taken_back)
+  } else {
+    identical(state, old state)
+  }
+
+  key = key_of_open_claim(state, tester_id, puzzle_id) catch error.Error { status: 409, .. } {
+    fail error.conflict("they've already returned this puzzle", code: "already_returned")
+  }
+
+  state.save_assignment(key, Assignment { puzzle_id, outcome: :taken_back })
+}
+
+// A puzzle that this tester was never given, or that was taken back, gets 404.
 fn key_of_open_claim(state: State, tester_id: Str, puzzle_id: Str) -> AssignmentKey {
   key: AssignmentKey = (tester_id, error.found(state.puzzles.get(puzzle_id)).fingerprint)
   assignment = error.found(state.assignments.get(key))
-  if assignment.puzzle_id != puzzle_id { fail error.not_found() }
+  if assignment.puzzle_id != puzzle_id or assignment.outcome is :taken_back {
+    fail error.not_found()
+  }
+
   if assignment.outcome is not :open {
     fail error.conflict("you've already returned this puzzle", code: "already_returned")
   }

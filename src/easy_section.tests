@@ -5,8 +5,8 @@ import ./desk
 import ./histories { meet_fate, state_after }
 import ./samples { boxed, first_cells, other_solution, rows, solution }
 import ./scenes {
-  answer, claim_next, log_in, log_in_editor, new_tester, puzzle_json, set_easy, tester_id,
-  with_server,
+  answer, claim_next, log_in, log_in_editor, new_tester, puzzle_json, set_easy, take_from,
+  tester_id, with_server,
 }
 import ./state { Assignment, Outcome, Puzzle, Tester }
 
@@ -216,6 +216,25 @@ test "testers who claim at once are sent to different puzzles in doubt" with sce
     testers = [log_in("bob"), log_in("cy")]
     given = simulate(only: [], () => tasks.map_index(2, at => claim_next(testers[at])))
     expect given.sorted() == [t, u]
+  })
+}
+
+test "a puzzle in doubt that's taken back has no new vote, and isn't held" with scenarios {
+  with_server(() => {
+    editor = log_in_editor()
+    _ = usual_desk(editor)
+    _ = set_to(editor)
+    (t, u, ann) = (upload(editor, "T"), upload(editor, "U"), log_in("ann"))
+    solve_next(ann, t, 3)
+    solve_next(ann, u, 15)
+    (before, order) = (editor.get("/easy-section"), editor.get("/running-order"))
+    expect listed(before, "in_doubt") == "T (6, 1, 0) U (30, 0, 1)"
+
+    expect claim_next(log_in("bob")) == t
+    expect take_from(editor, "bob", t).status() == 204
+    expect editor.get("/easy-section").body == before.body
+    expect editor.get("/running-order").body == order.body
+    expect claim_next(log_in("cy")) == t
   })
 }
 

@@ -26,8 +26,13 @@ claim never uses private_rows.Private.read_for_index
 // Nor can other code test a guess against one, which takes a `Private` to compare it with.
 claim never uses private_rows.Private.new except [desk.take_answer, puzzles.upload]
 
-// These three claim what they save, so a solve on record is always an answer that was checked.
-claim never uses State.save_assignment except [desk.hand_out, desk.take_answer, desk.give_up]
+// These four claim what they save, so a solve on record is always an answer that was checked.
+claim never uses State.save_assignment except [
+  desk.hand_out,
+  desk.take_answer,
+  desk.give_up,
+  desk.take_back,
+]
 
 fn add_routes(edit router: http.Router<Text>) {
   accounts.add_routes(edit router)

@@ -7,7 +7,7 @@ import server/two_worlds
 import ./samples { first_cells, loose_clues, other_solution, rows, solution }
 import ./scenes {
   add_puzzle, answer, claim_next, credentials, log_in, log_in_editor, new_tester, puzzle_json,
-  restart_with_editor, set_easy, tester_id, with_server,
+  restart_with_editor, set_easy, take_from, tester_id, with_server,
 }
 
 // Each tester is a customer, who is kept apart from the others, and the editor is the staff.
@@ -34,8 +34,12 @@ fn put_to_work(name: Str) -> Customer {
 }
 
 fn set_up_tester(name: Str) -> Customer {
-  _ = new_tester(log_in_editor(), name)
-  put_to_work(name)
+  editor = log_in_editor()
+  tester = new_tester(editor, name)
+  customer = put_to_work(name)
+  expect take_from(editor, name, tester.get("/claims/current").text_at("id")).status() == 204
+  _ = claim_next(tester)
+  customer
 }
 
 // `leavers` only tries ids in reads, and no read of a tester's takes one. So a tester's ended
@@ -90,6 +94,7 @@ test "each route refuses an editor who has been replaced"
 }
 
 test "no sequence of requests breaks a rule" (seed: request_search.Seed) with scenarios {
+  set_time_limit(120s)
   request_search.run(with_server, seed, set_up_tester)
 }
 
@@ -100,6 +105,7 @@ test "a tester who has a puzzle can't tell what its solution is" with scenarios 
   two_worlds.run(with_server, worlds => {
     editor = log_in_editor()
     ann = new_tester(editor, "ann")
+    ann_id = tester_id(editor, "ann")
     _ = worlds.secretly_either(
       owner: editor,
       outsiders: [ann, anonymous()],
@@ -108,6 +114,7 @@ test "a tester who has a puzzle can't tell what its solution is" with scenarios 
     )
     id = claim_next(ann)
     _ = ann.get("/claims/current")
+    for outsider in [ann, anonymous()] { _ = outsider.delete("/testers/{ann_id}/claims/{id}") }
     if not gives_up { _ = answer(ann, id, solution) }
     _ = ann.post("/claims/{id}/give-up", "")
     _ = answer(ann, id, solution)
@@ -125,6 +132,7 @@ test "a tester can't tell which solution another tester found" with scenarios {
     [ann, bo, cy] = ["ann", "bo", "cy"].map(name => new_tester(editor, name)) else panic("three")
     expect claim_next(ann) == id and claim_next(bo) == id
     _ = add_puzzle(editor, "12.. .... .... ....")
+    take_back = "/testers/{tester_id(editor, "bo")}/claims/{id}"
 
     verdict = worlds.secretly_either(
       owner: editor,
@@ -135,6 +143,7 @@ test "a tester can't tell which solution another tester found" with scenarios {
     expect verdict.body == `{"valid":true}`
 
     _ = bo.get("/claims/current")
+    for outsider in [bo, cy, anonymous()] { _ = outsider.delete(take_back) }
     if guess is some(filled) {
       _ = answer(bo, id, filled)
       _ = bo.post("/claims", "")

@@ -96,13 +96,14 @@ fn list(_: Editor, request: Request, wanted: Wanted) -> Listing {
 data Attempt is Json { tester: Text, outcome: Text, minutes: Minutes? = none }
 
 fn attempts_at(state: State, puzzle_id: Str) -> List<Attempt> {
-  state.assignments.all_with_key(it => it.puzzle, puzzle_id).map(row => {
+  state.assignments.all_with_key(it => it.puzzle, puzzle_id).filter_map(row => {
     tester = state.tester(row.key().0).name
     match row.value().outcome {
       :open => Attempt { tester, outcome: "open" }
       :solved(minutes) => Attempt { tester, outcome: "solved", minutes }
       :wrong(minutes) => Attempt { tester, outcome: "wrong", minutes }
       :gave_up => Attempt { tester, outcome: "gave_up" }
+      :taken_back => none
     }
   })
 }

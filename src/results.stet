@@ -2,7 +2,8 @@
 import ./chains { Solver }
 import ./state { Minutes, Outcome, State }
 
-// How the attempts at one puzzle have gone. A wrong answer and giving up are both failures.
+// How the attempts at one puzzle have gone. A wrong answer and giving up are both failures, and
+// a claim that was taken back isn't counted.
 pub data Tally { open: Int = 0, solves: Int = 0, failures: Int = 0 }
 
 pub fn Tally.handed_out(self) -> Int { @open + @solves + @failures }
@@ -107,6 +108,7 @@ fn count_attempts(
     edit tally = tallies.get_or_insert(assignment.puzzle_id, Tally {})
     match assignment.outcome {
       :open => tally.open += 1
+      :taken_back => {}
       :wrong(_) | :gave_up => tally.failures += 1
       :solved(minutes) => {
         tally.solves += 1

@@ -48,6 +48,10 @@ pub fn holding(editor: TestClient, name: Str) -> Text? {
   json.decode<Text?>(roster.json_at("testers.{place_in(roster, name)}.holding"))
 }
 
+pub fn take_from(editor: TestClient, name: Str, puzzle_id: Str) -> Reply {
+  editor.delete("/testers/{tester_id(editor, name)}/claims/{puzzle_id}")
+}
+
 pub fn set_easy(editor: TestClient, tester: Str, minutes: Str, places: Int) -> Reply {
   editor.put(
     "/easy-section",

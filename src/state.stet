@@ -25,10 +25,11 @@ pub PuzzleIndexes is store.Indexes<Text, Puzzle> {
 }
 
 pub type Minutes = Decimal(2) where 0.01 <= it <= 100_000, "has to be from 0.01 to 100000"
-pub type Outcome = open | solved(Minutes) | wrong(Minutes) | gave_up
+pub type Outcome = open | solved(Minutes) | wrong(Minutes) | gave_up | taken_back
 
 // The record that a tester was given a puzzle. Its key is the tester's id and the grid's
-// fingerprint, so there's no room for a second one with the same grid.
+// fingerprint, so there's no room for a second one with the same grid. That's why one that was
+// taken back is kept, though it counts for nothing else.
 pub data Assignment { puzzle_id: Text, outcome: Outcome }
 pub type AssignmentKey = (Text, Fingerprint)
 
@@ -195,6 +196,12 @@ pub State is saved_state.Stored {
         and (easy_setting is none or easy_setting is some(set) and testers.has(set.yardstick_id)))
     tx.guard_rule("only the editor sets the easy section, by a tester's pace", editor_keeps_setting)
 
+    editor_takes_back = assignments.all_changes(before.assignments, (_, _, now) => {
+      is_editor or now?.outcome != :taken_back
+    })
+
+    tx.guard_rule("only the editor takes a puzzle back", editor_takes_back)
+
     grids_are_fixed = puzzles.all_changes(before.puzzles, (_, was, now) => {
       was is none or (now?.grid == was?.grid and now?.fingerprint == was?.fingerprint)
     })
@@ -223,12 +230,12 @@ pub State is saved_state.Stored {
     kept_solutions_are_fixed = tx.keeps_rule("a solution never changes", solutions_are_fixed)
     proved require kept_solutions_are_fixed
 
-    own_assignments = assignments.all_changes(before.assignments, ((tester_id, _), _, _) => {
-      tester_id == tx.user_id and testers.has(tester_id)
+    own_assignments = assignments.all_changes(before.assignments, ((tester_id, _), _, now) => {
+      testers.has(tester_id) and (tester_id == tx.user_id or now?.outcome == :taken_back)
     })
 
     kept_own_assignments =
-      tx.keeps_rule("only a tester claims, and only for themselves", own_assignments)
+      tx.keeps_rule("only a tester claims or returns, and only for themselves", own_assignments)
     proved require kept_own_assignments
 
     claims_start_open = assignments.all_changes(
@@ -246,6 +253,7 @@ pub State is saved_state.Stored {
       tx.keeps_rule("a claim starts open, on a puzzle that's still in testing", claims_start_open)
     proved require kept_claims_start_open
 
+    // So a claim is either returned or taken back, and never both.
     results_are_final = assignments.all_old_rows(before.assignments, was => was.outcome is :open)
     kept_results_are_final = tx.keeps_rule("a result never changes", results_are_final)
     proved require kept_results_are_final

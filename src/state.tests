@@ -11,6 +11,7 @@ fn sample_state() -> State {
   add_puzzle(edit state, "p2", "1... .... .... ....")
   add_puzzle(edit state, "withdrawn", "12.. .... .... ....")
   set_withdrawn(edit state, "withdrawn", true)
+  assign(edit state, "ann", "withdrawn", :taken_back)
   assign(edit state, "ann", "p1")
   assign(edit state, "ann", "p2", :solved(10))
   mark(edit state, "p2", other_solution)
@@ -107,10 +108,28 @@ test "a claim starts open, on a puzzle that's still in testing" {
   expect not is_allowed("cy", state => assign(edit state, "cy", each("p2", "withdrawn")))
 }
 
-test "only a tester claims, and only for themselves" {
+test "only a tester claims or returns, and only for themselves" {
   expect is_allowed("cy", state => assign(edit state, "cy", "p1"))
   expect not is_allowed("ann", state => assign(edit state, "cy", "p1"))
   expect not is_allowed("edith", state => assign(edit state, "edith", "p1"))
+  expect not is_allowed(each("edith", "cy"), state => {
+    assign(edit state, "ann", "p1", each(:solved(9), :wrong(9), :gave_up))
+  })
+}
+
+test "only the editor takes a puzzle back, and only from a tester who holds it" {
+  user_id = each("edith", "ann", "cy")
+  expect is_allowed(user_id, state => assign(edit state, "ann", "p1", :taken_back))
+    == (user_id == "edith")
+  expect not is_allowed(user_id, state => assign(edit state, "cy", "p1", :taken_back))
+}
+
+test "a claim is either returned or taken back, and never both" {
+  user_id = each("edith", "ann")
+  expect not is_allowed(user_id, state => assign(edit state, "ann", "p2", :taken_back))
+  expect not is_allowed(user_id, state => {
+    assign(edit state, "ann", "withdrawn", each(:open, :solved(9), :wrong(9), :gave_up))
+  })
 }
 
 test "an assignment is kept for good, under its grid's fingerprint" {
