@@ -43,7 +43,7 @@ up to 100, lists its cells as `[row, column]`, counted from 0. Regions may overl
 | Both | `POST /password` | Takes `old_password` and `new_password`, and returns a new `token` |
 | Editor | `POST /testers`, `GET /testers` | Adds a tester with a `name` and `password`, or lists them, each with the id of the puzzle that they're `holding`, or null |
 | Editor | `PUT /testers/:id/password` | Gives a tester a new `password` |
-| Editor | `DELETE /testers/:id` | Dismisses a tester |
+| Editor | `DELETE /testers/:id` | Dismisses a tester, and takes back their puzzle |
 | Editor | `DELETE /testers/:id/claims/:puzzle` | Takes that puzzle back, or gets 409 `already_returned`, or 404 if they don't hold it |
 | Editor | `POST /puzzles` | Uploads a `title`, `clues`, `regions` and `solution` |
 | Editor | `GET /puzzles` | Lists puzzles, `limit` at a time. Pass a page's `next` as `from` for the following one |

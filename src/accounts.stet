@@ -117,11 +117,12 @@ fn take_back(editor: Editor, request: Request, id: Str, puzzle: Str) -> Response
   })
 }
 
-// Their results are kept, since the grades rest on them.
+// This takes back any puzzle that they hold. Their results are kept, since the grades rest on them.
 fn dismiss(editor: Editor, request: Request, id: Str) -> Response {
   database.write(request, editor, (state, tx) => {
     _ = error.found(state.testers.get(id))
     members.disable(edit tx, id, members.as_staff(editor), database)
+    if desk.open_claim(state, id) is some(held) { desk.take_back(edit state, id, held) }
     http.empty(204)
   })
 }

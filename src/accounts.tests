@@ -1,4 +1,8 @@
+import tasks
+import server/rules
+import server/saved_state
 import server/scenarios { TestClient, anonymous, kill, power_loss, start }
+import ./main
 import ./samples { loose_clues, other_solution, rotated, rows, solution }
 import ./scenes {
   add_puzzle, answer, claim_next, new_tester, credentials, holding, log_in_editor, puzzle_json,
@@ -195,12 +199,20 @@ test "only the editor takes back, and only the puzzle that the tester holds" wit
   })
 }
 
-test "a withdrawn puzzle can be taken back, and stays withdrawn" with scenarios {
-  once_ann_holds_p((Desk { editor, bob, p, q, .. }) => {
+test "a withdrawn puzzle can be taken back, and dismissing a tester takes back theirs"
+    with scenarios {
+  once_ann_holds_p((Desk { editor, bob, cy, p, q, .. }) => {
     expect editor.delete("/puzzles/{p}").status() == 204
     expect take_from(editor, "ann", p).status() == 204
     expect editor.get("/puzzles/{p}").json_at("withdrawn") == "true"
     expect claim_next(bob) == q
+
+    expect editor.delete("/testers/{tester_id(editor, "bob")}").status() == 204
+    power_loss()
+    start([])
+    expect holding(editor, "bob") is none and attempts(editor, q) == "[]"
+    expect take_from(editor, "bob", q).status() == 404
+    expect claim_next(cy) == q
   })
 }
 
@@ -214,6 +226,62 @@ test "an ambiguous puzzle can be taken back from one of its holders, and keeps i
     expect take_from(editor, "ann", p).status() == 204
     expect editor.get("/puzzles/{p}").json_at("ambiguous") == "true"
     expect attempts(editor, p) == `[{"tester":"cy","outcome":"open"}]`
+  })
+}
+
+fn dismiss_as_an_earlier_release_did(id: Str) {
+  with saved_state.Store = database.open() {
+    database.change(rules.no_caller(), (_, tx) => {
+      members.disable(edit tx, id, members.allowed_by_app(), database)
+    })
+  }
+}
+
+fn main_after_earlier_release() -> u8 {
+  if Env.get("DISMISS") is some(id) {
+    dismiss_as_an_earlier_release_did(id) catch _ { return 1 }
+  }
+
+  main.main()
+}
+
+test "a tester who was dismissed under an earlier release keeps their puzzle until it's taken back"
+    with scenarios {
+  dismisses_again = each(false, true)
+  edith = ["EDITOR_NAME=edith", "EDITOR_PASSWORD=edith password"]
+  scenarios.run(main_after_earlier_release, settings: edith, () => {
+    editor = log_in_editor()
+    (p, ann) = (add_puzzle(editor, loose_clues), new_tester(editor, "ann"))
+    expect claim_next(ann) == p
+    id = tester_id(editor, "ann")
+    start(["DISMISS={id}"])
+    expect editor.get("/testers").json_at("testers.0.dismissed") == "true"
+    expect holding(editor, "ann") == p
+
+    path = if dismisses_again { "/testers/{id}" } else { "/testers/{id}/claims/{p}" }
+    expect editor.delete(path).status() == 204
+    expect holding(editor, "ann") is none and attempts(editor, p) == "[]"
+  })
+}
+
+test "a tester who claims as they're dismissed is left holding nothing" with scenarios {
+  once_ann_holds_p((Desk { editor, bob, q, .. }) => {
+    path = "/testers/{tester_id(editor, "bob")}"
+    (dismissed, _) = simulate(only: [], () => {
+      tasks.all(() => editor.delete(path).status(), () => bob.post("/claims", "").status())
+    })
+
+    expect dismissed == 204 and holding(editor, "bob") is none and attempts(editor, q) == "[]"
+  })
+}
+
+test "whatever fails, a tester is dismissed and loses their puzzle together" with scenarios {
+  once_ann_holds_p((Desk { editor, .. }) => {
+    path = "/testers/{tester_id(editor, "ann")}"
+    reply = simulate(() => editor.delete(path))
+    is_dismissed = editor.get("/testers").json_at("testers.0.dismissed") == "true"
+    expect is_dismissed == (holding(editor, "ann") is none)
+    expect is_dismissed or reply.end is not :status(204)
   })
 }
 
