@@ -229,6 +229,26 @@ test "an ambiguous puzzle can be taken back from one of its holders, and keeps i
   })
 }
 
+test "of a return and a taking back that race, just one counts" with scenarios {
+  gives_up = each(false, true)
+  once_ann_holds_p((Desk { editor, ann, p, .. }) => {
+    path = "/testers/{tester_id(editor, "ann")}/claims/{p}"
+    (returned, taken) = simulate(only: [], () => {
+      tasks.all(
+        () => if gives_up { ann.post("/claims/{p}/give-up", "") } else { answer(ann, p) },
+        () => editor.delete(path),
+      )
+    })
+
+    expect (returned.status(), taken.status())
+      == if attempts(editor, p) == "[]" {
+        (404, 204)
+      } else {
+        (if gives_up { 204 } else { 200 }, 409)
+      }
+  })
+}
+
 fn dismiss_as_an_earlier_release_did(id: Str) {
   with saved_state.Store = database.open() {
     database.change(rules.no_caller(), (_, tx) => {

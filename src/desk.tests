@@ -52,7 +52,7 @@ test "two testers who work side by side are linked, though each grid was uploade
 }
 
 type Few = Int where 0 <= it < 3
-type Ending = usual_answer | other_answer | wrong_answer | gives_up
+type Ending = usual_answer | other_answer | wrong_answer | gives_up | taken_back
 
 // Puzzles "1" and "2" are the same grid, and `other_solution` only solves "0".
 test "a tester gets each grid once, and is refused only when none is left" (
@@ -81,6 +81,7 @@ test "a tester gets each grid once, and is refused only when none is left" (
         expect not take_answer(edit state, "{tester}", id, rows("1111 2222 3333 4444"), 10)
       }
       :gives_up => give_up(edit state, "{tester}", id)
+      :taken_back => take_back(edit state, "{tester}", id)
     }
 
     expect state.ambiguities.size() == if is_marked { 1 } else { 0 }
@@ -144,4 +145,19 @@ test "testers who solve all that they're given end in one group, whatever the bo
   }
 
   expect group_count(state) == 1
+}
+
+// The desks differ only in that on one of them, tester "4" claims puzzles and has each taken back.
+test "a claim that was taken back changes nobody else's puzzle" (
+  book: Book,
+  turns: List<(OneOfFour, Bool)>,
+) {
+  var state = desk_with(book, 5), undisturbed = desk_with(book, 5)
+  for (tester, is_disturbed) in turns {
+    if is_disturbed { take_turn(edit state, "4") }
+    if open_claim(state, "4") is some(held) { take_back(edit state, "4", held) }
+    take_turn(edit state, "{tester}")
+    take_turn(edit undisturbed, "{tester}")
+    expect open_claim(state, "{tester}") == open_claim(undisturbed, "{tester}")
+  }
 }

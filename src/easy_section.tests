@@ -304,12 +304,12 @@ test "a grade that's halfway between two hundredths is rounded as its vote is" {
 
 data Attempt { tester: Text, puzzle: Text, outcome: Outcome }
 
-// `attempts` leaves out ambiguous puzzles.
+// `attempts` leaves out ambiguous puzzles, and claims that were taken back.
 type Model { attempts: List<Attempt>, solves: List<Attempt> }
 
 fn Model.new(state: State) -> Model {
   attempts = state.assignments.all().to_list().filter_map(((key, row)) => {
-    if state.ambiguities.has(key.1) { return none }
+    if state.ambiguities.has(key.1) or row.outcome is :taken_back { return none }
     Attempt { tester: key.0, puzzle: row.puzzle_id, outcome: row.outcome }
   })
 
@@ -416,13 +416,20 @@ fn verdicts(shown: Report) -> Map<Text, (Verdict, Int, Int)> {
   found
 }
 
-// The tester returns the puzzle that they hold, or else claims one.
+fn take_back_and_compare(edit state: State, tester: Str, puzzle_id: Str) {
+  before = state.easy_setting.map(setting => report(state, setting))
+  desk.take_back(edit state, tester, puzzle_id)
+  expect state.easy_setting.map(setting => report(state, setting)) == before
+}
+
+// The tester returns the puzzle that they hold or has it taken back, or else claims one.
 fn take_turn(edit state: State, tester: Str, edit rng: random.Rng) {
   if desk.open_claim(state, tester) is some(puzzle_id) {
     minutes = Minutes.units(100 * (1 + rng.below(8)))
-    outcome: Outcome = match rng.below(12) {
+    outcome: Outcome = match rng.below(13) {
       0 => :gave_up
       1 => :wrong(minutes)
+      2 => return take_back_and_compare(edit state, tester, puzzle_id)
       else => :solved(minutes)
     }
 

@@ -1,5 +1,6 @@
 import server/scenarios { kill, start }
 import ./desk
+import ./desk
 import ./histories { Fate, meet_fate, state_after }
 import ./samples { first_cells, other_solution, rows, solution }
 import ./scenes { add_puzzle, answer, claim_next, log_in_editor, new_tester, with_server }
@@ -16,7 +17,7 @@ test "testers who share no puzzle get separate orders, the longest first" {
 }
 
 test "only a solve links two testers" {
-  link: Outcome = each(:open, :gave_up, :wrong(3), :solved(3))
+  link: Outcome = each(:open, :taken_back, :gave_up, :wrong(3), :solved(3))
   state = state_after([("ann", "a", :solved(5)), ("bo", "b", :solved(9)), ("ann", "b", link)])
   expect orders(state).sorted() == if link is :solved(_) { ["ba"] } else { ["a", "b"] }
 }
@@ -133,6 +134,20 @@ test "the reply's minutes, titles, testers and reasons agree with the attempts" 
     expect puzzle.title == puzzle.id
     expect (puzzle.reason == :ambiguous) == state.is_ambiguous(state.puzzle(puzzle.id))
   }
+}
+
+test "taking a puzzle back changes nothing in the running order" (
+  attempts: List<(Few, Few, Outcome)>,
+  held_at: Few,
+) {
+  (names, ids) = (["ann", "bo", "cy", "di"], ["a", "b", "c", "d"])
+  history = attempts
+    .filter(attempt => attempt.2 is not :open)
+    .map(((tester, at, outcome)) => (names[tester], ids[at], outcome))
+  var state = state_after(history + [("ann", ids[held_at], Outcome.open)])
+  before = propose(state)
+  desk.take_back(edit state, "ann", ids[held_at])
+  expect propose(state) == before
 }
 
 // A slow model of whom a chain leads to from this puzzle. A solve is a name and a puzzle's id.

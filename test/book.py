@@ -97,7 +97,14 @@ def grade_a_book(editor, rng):
     assert max(easy) < 12 * 1.25
     assert sum(t < 10 for t in easy) > 0.9 * sum(t < 10 for t in true_minutes.values())
 
-    [group] = call(editor, "GET", "/running-order")["groups"]
+    order = call(editor, "GET", "/running-order")
+    held = [call(token, "POST", "/claims")["id"] for token in tokens]
+    for number, id in enumerate(held):
+        call(editor, "DELETE", f"/testers/{ids[f'tester{number}']}/claims/{id}")
+    assert report == call(editor, "GET", "/easy-section")
+    assert order == call(editor, "GET", "/running-order")
+
+    [group] = order["groups"]
     assert len(group["puzzles"]) == PUZZLES
     assert sum(puzzle["solves"] for puzzle in group["puzzles"]) == TESTERS * TURNS
     agreement = rank_correlation([puzzle["id"] for puzzle in group["puzzles"]], true_minutes)
@@ -120,6 +127,14 @@ def make_largest(rng):
 def solve_the_largest(editor, rng):
     puzzle = make_largest(rng)
     id = call(editor, "POST", "/puzzles", puzzle, indent=4)["id"]
+
+    # Two testers lose it first, one by name and one by being dismissed.
+    for name, route in [("ill", f"/claims/{id}"), ("silent", "")]:
+        call(add_tester(editor, name), "POST", "/claims")
+        [holder] = [it for it in call(editor, "GET", "/testers")["testers"] if it["holding"]]
+        assert (holder["name"], holder["holding"]) == (name, id)
+        call(editor, "DELETE", f"/testers/{holder['id']}{route}")
+        assert call(editor, "GET", f"/puzzles/{id}")["attempts"] == []
 
     tester = add_tester(editor, "last")
     assert call(tester, "POST", "/claims")["id"] == id
