@@ -112,6 +112,7 @@ fn reset_password(editor: Editor, request: Request, id: Str, new: NewPassword) -
 
 fn take_back(editor: Editor, request: Request, id: Str, puzzle: Str) -> Response {
   database.write(request, editor, (state, _) => {
+    _ = error.found(state.testers.get(id))
     desk.take_back(edit state, id, puzzle)
     http.empty(204)
   })

@@ -192,6 +192,19 @@ pub fn take_back(edit state: State, tester_id: Str, puzzle_id: Str) {
     identical(state, old state)
   }
 
+  // Nobody gains or loses a time or a failure, and all else that grades and votes rest on stays.
+  claim every tester: Text {
+    every id: Text {
+      results.stored_time(state, tester, id) == results.stored_time(old state, tester, id)
+        and results.has_failed(state, tester, id) == results.has_failed(old state, tester, id)
+    }
+  }
+
+  claim identical(state.puzzles, (old state).puzzles)
+    and identical(state.testers, (old state).testers)
+    and identical(state.ambiguities, (old state).ambiguities)
+    and state.easy_setting == (old state).easy_setting
+
   key = key_of_open_claim(state, tester_id, puzzle_id) catch error.Error { status: 409, .. } {
     fail error.conflict("they've already returned this puzzle", code: "already_returned")
   }
