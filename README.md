@@ -60,6 +60,23 @@ up to 100, lists its cells as `[row, column]`, counted from 0. Regions may overl
 
 Send an `idempotency-key` header to make a claim, an answer or an upload safe to repeat.
 
+## Taking a puzzle back
+
+If a tester falls ill or goes silent, find their `id` and what they're `holding` in `GET /testers`:
+
+    call $editor /testers/$tester/claims/$puzzle -X DELETE
+
+The claim then counts for nothing. It isn't a failure or a vote, it's gone from the puzzle's
+`attempts`, and the puzzle is handed out as if they'd never had it. They may claim again at once,
+and a late answer or give-up gets 404. But they've seen the grid, so **they never get that puzzle
+again, or a copy of it.** A tester who has only lost their printout can get another from
+`GET /claims/current`.
+
+It works for a withdrawn or ambiguous puzzle too. Dismissing a tester takes back their puzzle in the
+same way, but one who was dismissed under an earlier release keeps theirs until you take it back.
+This release opens an earlier one's data, but an earlier one won't open data in which a puzzle has
+been taken back.
+
 ## The easy section
 
 The editor names a *yardstick*, who is the tester most like her readers, dismissed or not. She also
@@ -166,10 +183,15 @@ that of data that was edited by other means.
   different solution of that grid. For an upload's mark, that's because the turned solution is
   checked on every call. Which uploads disagree is only tested.
 - **No grid twice.** A tester is never given a grid that they've had, even rotated or mirrored, or
-  with its regions listed in another order. A withdrawn or ambiguous puzzle goes to nobody new, and
-  no route undoes a withdrawal. A tester who holds no puzzle is refused only if each of the others
-  has the fingerprint of one that they've had. That different grids get different fingerprints is
-  only tested, and rests on SHA-256.
+  with its regions listed in another order, and even if it was taken back. A withdrawn or ambiguous
+  puzzle goes to nobody new, and no route undoes a withdrawal. A tester who holds no puzzle is
+  refused only if each of the others has the fingerprint of one that they've had. That different
+  grids get different fingerprints is only tested, and rests on SHA-256.
+- **Taking back.** A puzzle is taken back exactly when the tester holds it, and a refusal changes
+  nothing. No other claim changes, and nor does any time, failure, puzzle, mark or setting. That's
+  proved of the function that both routes call. No route changes a claim once it's been returned or
+  taken back, so it's never both, and a late answer or give-up is refused and saves nothing. That
+  the grades and verdicts then come out the same is only tested.
 - **Chains.** Two ranked puzzles are in the same group exactly when a chain of shared testers
   connects them. Each link is a stored, valid solve of a puzzle that isn't ambiguous.
 - **The order.** Each puzzle that isn't withdrawn is in it exactly once: ranked if it's been solved
@@ -202,8 +224,8 @@ That a puzzle is ambiguous isn't kept secret. A mark changes which puzzles link 
 puzzle that a tester gets next can hint at whether their own valid answer was the editor's.
 
 ### Checked on every write
-Only the editor changes puzzles, testers and the easy section's setting, a yardstick is always a
-tester, and a tester has at most one puzzle open.
+Only the editor changes puzzles, testers and the easy section's setting, or takes a puzzle back. A
+yardstick is always a tester, and a tester has at most one puzzle open.
 
 ### Only tested
 - The grades. With steady testers the true difficulties are found, slowing one tester down moves no
@@ -214,6 +236,8 @@ tester, and a tester has at most one puzzle open.
   of the groups, their lists of testers, the titles, and why a puzzle is unranked.
 - That multiplying one tester's times moves no time at another's pace, even by a hundredth, and so
   changes no verdict. Also the order of the easy section's lists, and their titles and `minutes`.
+- That a claim that was taken back isn't among the `attempts`, and changes nobody else's next
+  puzzle. Also `holding`, and that a dismissal takes the puzzle back, even in a crash or a race.
 - That an upload saves the grid and the solution that were sent.
 - That uploads mark a grid exactly when two of them disagree, and what the mark then shows, against
   a model.
