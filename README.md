@@ -168,15 +168,16 @@ puzzle, so the puzzle needs at least three solves, and the tester three shared p
 
 ## What's proved, and what's tested
 
-The proofs are about calls that return, and take the store's and the server library's word for what
-they do. They prove that a new desk's data is consistent, and that every route keeps it so: each
-puzzle has its own grid's fingerprint, and each attempt is filed under its puzzle's. Nothing checks
-that of data that was edited by other means.
+The proofs cover the functions that decide, and the rules for what any route may save. **The code
+around them is only tested:** that a route passes on what was sent, and that its reply shows what
+was decided. The proofs are about calls that return, and take the store's and the server library's
+word for what they do. They start from a new desk, so they don't cover data that was edited by other
+means.
 
 ### Proved
-- **Answers.** The check passes exactly when an answer keeps the clues, and every row, column and
-  region holds every number once. An answer of the right shape is always taken from a tester who
-  holds the puzzle, and that verdict is what's recorded. No other code can record a solve, and no
+- **Answers.** An answer is valid exactly when it keeps the clues, and every row, column and region
+  holds every number once. One of the right shape is always taken from a tester who holds the
+  puzzle, and is recorded as solved or wrong by that check. No other code can record a solve, and no
   route changes or removes a returned result, a grid or a solution.
 - **Ambiguity.** An answer marks a puzzle exactly when it's valid and differs from the editor's. No
   route removes or changes a mark. Every stored solution solves its grid, and every mark holds a
@@ -184,38 +185,39 @@ that of data that was edited by other means.
   checked on every call. Which uploads disagree is only tested.
 - **No grid twice.** A tester is never given a grid that they've had, even rotated or mirrored, or
   with its regions listed in another order, and even if it was taken back. A withdrawn or ambiguous
-  puzzle goes to nobody new, and no route undoes a withdrawal. A tester who holds no puzzle is
-  refused only if each of the others has the fingerprint of one that they've had. That different
-  grids get different fingerprints is only tested, and rests on SHA-256.
-- **Taking back.** A puzzle is taken back exactly when the tester holds it, and a refusal changes
-  nothing. No other claim changes, and nor does any time, failure, puzzle, mark or setting. That's
-  proved of the function that both routes call. No route changes a claim once it's been returned or
-  taken back, so it's never both, and a late answer or give-up is refused and saves nothing. That
-  the grades and verdicts then come out the same is only tested.
+  puzzle goes to nobody new, and no route undoes a withdrawal.
+- **No needless refusal.** A tester who holds no puzzle gets one, unless every puzzle is withdrawn,
+  ambiguous or taken for a copy of one that they've had. That different grids are never taken for
+  copies is only tested, and rests on SHA-256.
+- **Taking back.** A puzzle can be taken back exactly when the tester holds it, and a refusal
+  changes nothing. Taking it back changes no other claim, and no time, failure, puzzle, mark or
+  setting. That the grades and verdicts then come out the same is only tested. A claim is never both
+  returned and taken back, and a late answer or give-up is refused and saves nothing.
 - **Chains.** Two ranked puzzles are in the same group exactly when a chain of shared testers
   connects them. Each link is a stored, valid solve of a puzzle that isn't ambiguous.
 - **The order.** Each puzzle that isn't withdrawn is in it exactly once: ranked if it's been solved
   and isn't ambiguous, and otherwise unranked. A ranked puzzle's `solves` and `failures` count each
   stored result once. It's `mostly_unsolved` exactly when at least two testers failed it, and no
-  more solved it than failed. In a group those come last, so never before a puzzle that nobody
-  failed, and otherwise none comes before one with a gentler grade. These proofs stop at the value
-  that's turned into JSON.
-- **Solutions.** Replacing a stored solution, the editor's or one that a tester found, changes no
-  reply or refusal when a tester looks at their puzzle, answers or gives up. That's proved of one
-  request at a time, and of the functions that those three handlers call. For `POST /claims` it's
-  only tested.
-- **Choosing.** If any puzzle on offer would join a tester to another group, such a puzzle is
-  chosen. Otherwise a tester who shares three gets a fresh puzzle before one in doubt, an unheld one
-  before a held one, and then the highest lead. Working out which puzzles join, are in doubt or are
-  held, and whether the section is short, is only tested, against models. What "No grid twice" says
-  of who may have which puzzle holds whatever the easy section's setting is.
+  more solved it than failed. Those come last in their group, so never before a puzzle that nobody
+  failed. Apart from that, a group runs from its gentlest grade to its hardest. The function that
+  takes a median is proved, but that the grades are right is only tested.
+- **Solutions.** When a tester looks at their puzzle, answers or gives up, the reply doesn't depend
+  on any stored solution, whether the editor's or one that a tester found. That's proved of one
+  request at a time. For `POST /claims` it's only tested.
+- **Choosing.** A puzzle that would join a tester to another group comes first. If there's none, a
+  tester who shares three gets a fresh puzzle, or else one in doubt while the easy section is short.
+  Among those in doubt, one that nobody holds comes first, and then the highest lead. Only this
+  ranking is proved. It's only tested that a claim follows it, with the right facts: which puzzles
+  join groups, are fresh, in doubt or held, their leads, how many the tester shares, and whether the
+  section is short. So is the rest of the order of preference. "No grid twice" and "No needless
+  refusal" hold whatever the easy section's setting is.
 - **The easy section.** Each puzzle that's neither withdrawn nor ambiguous is in exactly one list,
   the one that its `for` and `against` call for, and `short_by` follows from `easy`. An easy puzzle
   has stored solves by three different measured testers, whose times are within the limit once
-  they're converted. Whatever the paces, it has at least three solves, and two more solves than
-  failures. That a converted time is the yardstick's pace is only tested, and so is that every vote
-  is counted. These proofs also stop at the value that's turned into JSON.
-- A median has at most half of its values on either side.
+  they're converted. Whatever the paces, it has at least three solves, and at least two more solves
+  than failures. That a converted time is the yardstick's pace is only tested, and so is that every
+  vote is counted. A pace is only as good as the times behind it: if just one time joins some
+  testers to the yardstick, a slip in it can make their hard puzzles `easy`.
 
 The compiler checks that a stored solution can only be read with the editor's credentials, and that
 only an upload or the check of an answer can compare one with a guess.
@@ -224,8 +226,9 @@ That a puzzle is ambiguous isn't kept secret. A mark changes which puzzles link 
 puzzle that a tester gets next can hint at whether their own valid answer was the editor's.
 
 ### Checked on every write
-Only the editor changes puzzles, testers and the easy section's setting, or takes a puzzle back. A
-yardstick is always a tester, and a tester has at most one puzzle open.
+Only the editor uploads or withdraws a puzzle, takes one back, adds a tester or changes the easy
+section's setting. A yardstick is always a tester, and a tester has at most one puzzle open. That
+only she can dismiss a tester or reset their password is left to the routes, and is tested.
 
 ### Only tested
 - The grades. With steady testers the true difficulties are found, slowing one tester down moves no
