@@ -1,7 +1,7 @@
 // Steps for the tests that run the real server on a simulated network, disk and clock.
 import json
 import server/scenarios { Reply, TestClient, anonymous, as_user, start }
-import ./grid { Rows }
+import ./grid { Region, Rows }
 import ./main
 import ./samples { boxes, rows, solution }
 
@@ -59,11 +59,16 @@ pub fn set_easy(editor: TestClient, tester: Str, minutes: Str, places: Int) -> R
   )
 }
 
-pub fn puzzle_json(clues: Rows, solved: Rows, title: Str = "A puzzle") -> Text {
+pub fn puzzle_json(
+  clues: Rows,
+  solved: Rows,
+  title: Str = "A puzzle",
+  regions: List<Region> = boxes(),
+) -> Text {
   json.object()
     .put("title", title)
     .put("clues", clues)
-    .put("regions", boxes())
+    .put("regions", regions)
     .put("solution", solved)
     .finish()
 }

@@ -27,6 +27,27 @@ test "a tester gets the grid and nothing else, and can look at it again after a 
   })
 }
 
+test "a tester gets the regions sorted, and the editor gets them as she listed them"
+    with scenarios {
+  // Each box is listed from the cell that holds 1 upwards.
+  listed: List<Region> = [
+    [(3, 3), (3, 2), (2, 3), (2, 2)],
+    [(2, 1), (2, 0), (3, 1), (3, 0)],
+    [(1, 2), (1, 3), (0, 2), (0, 3)],
+    [(0, 0), (0, 1), (1, 0), (1, 1)],
+  ]
+  sorted = "[[[0,0],[0,1],[1,0],[1,1]],[[0,2],[0,3],[1,2],[1,3]],"
+    + "[[2,0],[2,1],[3,0],[3,1]],[[2,2],[2,3],[3,2],[3,3]]]"
+  with_server(() => {
+    editor = log_in_editor()
+    warm_up = puzzle_json(rows("1..4 .41. 2..3 .32."), rows(solution), regions: listed)
+    (id, ann) = (editor.post("/puzzles", warm_up).text_at("id"), new_tester(editor, "ann"))
+    expect ann.post("/claims", "").json_at("regions") == sorted
+    expect ann.get("/claims/current").json_at("regions") == sorted
+    expect editor.get("/puzzles/{id}").json_at("regions") == json.encode(listed)
+  })
+}
+
 test "the editor can't claim a puzzle, and a tester is told when there are none" with scenarios {
   with_server(() => {
     editor = log_in_editor()
