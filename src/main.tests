@@ -1,10 +1,11 @@
 // Tests of the whole server, which find each route by themselves.
 import json
+import random
 import server/access_test { Customer }
 import server/request_search
 import server/scenarios { TestClient, anonymous }
 import server/two_worlds
-import ./samples { first_cells, loose_clues, other_solution, rows, solution }
+import ./samples { boxes, first_cells, loose_clues, other_solution, rows, solution }
 import ./scenes {
   add_puzzle, answer, claim_next, credentials, log_in, log_in_editor, new_tester, puzzle_json,
   restart_with_editor, set_easy, take_from, tester_id, with_server,
@@ -118,6 +119,36 @@ test "a tester who has a puzzle can't tell what its solution is" with scenarios 
     if not gives_up { _ = answer(ann, id, solution) }
     _ = ann.post("/claims/{id}/give-up", "")
     _ = answer(ann, id, solution)
+  })
+}
+
+// The regions overlap, and one is listed twice.
+test "a tester can't tell in which order the regions or their cells were listed" (seed: u64)
+    with scenarios {
+  set_time_limit(120s)
+  var rng = random.new(seed)
+  listed = boxes() + [boxes()[1], [(0, 0), (0, 1), (0, 2), (1, 1)]]
+  var shuffled = copy listed
+  rng.shuffle(edit shuffled)
+  for edit cells in shuffled { rng.shuffle(edit cells) }
+
+  two_worlds.run(with_server, worlds => {
+    editor = log_in_editor()
+    ann = new_tester(editor, "ann")
+    uploaded = worlds.secretly_either(
+      owner: editor,
+      outsiders: [ann, anonymous()],
+      () => editor.post(
+        "/puzzles",
+        puzzle_json(rows(loose_clues), rows(solution), regions: listed),
+      ),
+      () => editor.post(
+        "/puzzles",
+        puzzle_json(rows(loose_clues), rows(solution), regions: shuffled),
+      ),
+    )
+    expect claim_next(ann) == uploaded.text_at("id")
+    _ = ann.get("/claims/current")
   })
 }
 

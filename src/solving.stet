@@ -47,6 +47,12 @@ fn give_up(caller: SignedIn<Text>, request: Request, id: Str) -> Response {
 data Sheet is Json { id: Text, clues: Rows, regions: List<Region> }
 
 fn sheet(state: State, puzzle_id: Str) -> Sheet {
+  // The order in which the editor listed the regions or their cells could spell out her solution.
+  claim result.regions.is_sorted() and every cells in result.regions { cells.is_sorted() }
+  claim state.puzzles.row(puzzle_id) is some(asked)
+    and result.clues == asked.grid.clues
+    and are_the_same_regions(result.regions, asked.grid.regions)
+
   puzzle = state.puzzle(puzzle_id)
   Sheet { id: puzzle_id, clues: puzzle.grid.clues, regions: puzzle.grid.regions }
 }
@@ -69,4 +75,16 @@ fn reply_to_give_up(edit state: State, user_id: Str, id: Str) -> Response {
   access.require_tester(state, user_id)
   desk.give_up(edit state, user_id, id)
   http.empty(204)
+}
+
+// ## Terms for the claims
+
+spec fn are_the_same_regions(shown: [Region], listed: [Region]) -> Bool {
+  shown.size == listed.size
+    and (every region in listed {
+      any cells in shown { is_permutation(cells, region) }
+    })
+    and every cells in shown {
+      any region in listed { is_permutation(cells, region) }
+    }
 }
