@@ -31,6 +31,8 @@
     first.
 14. Taking a puzzle back changes no returned result, grade or verdict.
 15. A claim is either returned or taken back, and never both.
+16. Nothing that a tester is shown depends on the order in which the editor listed the regions or
+    their cells.
 
 ## Other rules
 - There is one desk, and only the editor creates accounts, since someone with two could get a grid
@@ -42,6 +44,7 @@
 - A grid with swapped numbers, an added clue or an added region is a new grid.
 - A symmetrical grid lines up with its copy in several ways, and any that leaves the solutions
   different counts. So the same solution sent twice marks it, unless that's just as symmetrical.
+- A region that's listed twice is shown to a tester twice.
 - A tester holds one puzzle at a time, with no deadline, and isn't shown its title. Several testers
   may hold the same puzzle.
 - The editor may take a puzzle back, and dismissing a tester does so too. Apart from rule 2, that

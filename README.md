@@ -36,6 +36,8 @@ call $editor /running-order
 
 A grid is a square of up to 25 rows, with 0 for a blank. Each of its regions, of which there may be
 up to 100, lists its cells as `[row, column]`, counted from 0. Regions may overlap, as diagonals do.
+The editor sees them as she listed them. A tester gets each region's cells sorted by row and then
+column, and the regions sorted by comparing those lists, so their order can't give a solution away.
 
 | Who | Route | What it does |
 |-|-|-|
@@ -203,7 +205,8 @@ means.
   takes a median is proved, but that the grades are right is only tested.
 - **Solutions.** When a tester looks at their puzzle, answers or gives up, the reply doesn't depend
   on any stored solution, whether the editor's or one that a tester found. That's proved of one
-  request at a time. For `POST /claims` it's only tested.
+  request at a time. For `POST /claims` it's only tested. The sheet that's made for a tester has the
+  puzzle's clues and regions, with the regions and their cells sorted.
 - **Choosing.** A puzzle that would join a tester to another group comes first. If there's none, a
   tester who shares three gets a fresh puzzle, or else one in doubt while the easy section is short.
   Among those in doubt, one that nobody holds comes first, and then the highest lead. Only this
@@ -247,6 +250,7 @@ only she can dismiss a tester or reset their password is left to the routes, and
 - That over several requests a tester gets the same replies whichever solution the editor gave, and
   whichever other one another tester found, so long as the same grids are marked. How long a reply
   takes isn't compared.
+- That no reply to a tester depends on the order in which the regions or their cells were listed.
 - That after any run of starts only the latest editor gets in, that every route refuses a replaced
   editor's token, and that a crash as she's replaced leaves exactly one editor.
 - Who may call each route, and that an ended session may call none. Also requests that race, and

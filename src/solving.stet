@@ -20,11 +20,13 @@ pub fn add_routes(edit router: http.Router<Text>) {
 }
 
 fn claim_puzzle(caller: SignedIn<Text>, request: Request) -> Response {
-  database.write(request, caller, (state, tx) => {
+  reply = database.write(request, caller, (state, tx) => {
     access.require_tester(state, tx.user_id)
     puzzle_id = desk.hand_out(edit state, tx.user_id)
     Created(sheet(state, puzzle_id)).respond()
   })
+
+  if reply.is_repeat { with_sorted_regions(reply) } else { reply }
 }
 
 fn show_current(caller: SignedIn<Text>, request: Request) -> Sheet {
@@ -54,7 +56,18 @@ fn sheet(state: State, puzzle_id: Str) -> Sheet {
     and are_the_same_regions(result.regions, asked.grid.regions)
 
   puzzle = state.puzzle(puzzle_id)
-  Sheet { id: puzzle_id, clues: puzzle.grid.clues, regions: puzzle.grid.regions }
+  Sheet { id: puzzle_id, clues: puzzle.grid.clues, regions: in_reading_order(puzzle.grid.regions) }
+}
+
+fn in_reading_order(regions: [Region]) -> List<Region> {
+  regions.map(cells => cells.sorted()).sorted()
+}
+
+// A repeated claim gets the reply that was saved, which an earlier release may have left unsorted.
+fn with_sorted_regions(take reply: Response) -> Response {
+  saved = json.try_decode<Sheet>(reply.bytes()?.utf8() else return reply) else return reply
+  regions = in_reading_order(saved.regions)
+  if regions == saved.regions { reply } else { Created(Sheet { ..saved, regions }).respond() }
 }
 
 fn current_sheet(state: State, user_id: Str) -> Sheet {
