@@ -1,11 +1,5 @@
 # Notes
 
-## Open questions
-- May a tester ever get back a puzzle that was taken from them, as when they only lost their
-  printout? The ticket says that the claim "counts for nothing", but they've seen the grid, and rule
-  2 says never twice. So for now they get neither it nor a copy of it, and are told `none_left` if
-  there's nothing else. For a lost printout, `GET /claims/current` shows the puzzle again.
-
 ## Rules that must always hold
 1. A tester never sees a solution: neither the editor's, nor one that another tester found.
 2. A tester never gets the same grid twice, even rotated or mirrored, or after it was taken back.
