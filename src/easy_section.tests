@@ -11,7 +11,7 @@ import ./scenes {
 import ./state { Assignment, Outcome, Puzzle, Tester }
 
 // Each title is a letter, and has a grid of its own. `other_solution` solves T too.
-const titles = "TPQRSUV"
+const titles = "TABCPQRSUV"
 
 fn upload(editor: TestClient, title: Str) -> Text {
   clues = first_cells(titles.find_bytes(title) else panic("no such title"))
@@ -266,6 +266,37 @@ test "only the editor has the setting, and a bad one changes nothing" with scena
     kill()
     start([])
     expect editor.get("/easy-section").status() == 404
+  })
+}
+
+// A new tester solves this many puzzles, each in the same time.
+fn solve_several(editor: TestClient, name: Str, count: Int, minutes: Int) {
+  tester = new_tester(editor, name)
+  for _ in 0..count {
+    expect answer(tester, claim_next(tester), minutes: minutes).status() == 200
+  }
+}
+
+test "a mistyped time makes nothing easy, and it takes three chains to outvote it" with scenarios {
+  with_server(() => {
+    editor = log_in_editor()
+    first_ids = ["A", "B", "C"].map(title => upload(editor, title))
+    for name in ["ann", "bob"] { solve_several(editor, name, 3, 10) }
+    for id in first_ids { expect editor.delete("/puzzles/{id}").status() == 204 }
+    ids = ["P", "Q", "R", "S"].map(title => upload(editor, title))
+    for name in ["cy", "dee", "eve"] { solve_several(editor, name, 4, 40) }
+    _ = set_to(editor, "ann", places: 4)
+
+    ann = log_in("ann")
+    solve_next(ann, ids[0], 4)
+    expect_report(editor, "", "P (4, 1, 0) Q (4, 0, 0) R (4, 0, 0) S (4, 0, 0)", "", 4)
+
+    solve_next(ann, ids[1], 40)
+    in_doubt = "P (12.65, 1, 0) Q (12.65, 0, 1) R (12.65, 0, 0) S (12.65, 0, 0)"
+    expect_report(editor, "", in_doubt, "", 4)
+
+    solve_next(ann, ids[2], 40)
+    expect_report(editor, "", "", "P (40, 1, 3) Q (40, 0, 4) R (40, 0, 4) S (40, 0, 3)", 4)
   })
 }
 
