@@ -331,6 +331,54 @@ test "a grade that's halfway between two hundredths is rounded as its vote is" {
   expect shown.in_doubt[1].minutes == some(10.01)
 }
 
+// ## Harm that must never be done
+
+const dozen: [Str] = ["a", "b", "c", "d", "e", "f", "g", "h", "i", "j", "k", "l"]
+
+// Twelve testers work in three teams, each with four puzzles, and sometimes try another team's.
+fn team_solves(edit rng: random.Rng) -> List<(Size, Size)> {
+  rarity = 4 + rng.below(40)
+  var solves = List<(Size, Size)>()
+  for tester in 0..12 {
+    for puzzle in 0..12 {
+      is_solved = if tester / 4 == puzzle / 4 { rng.below(8) > 0 } else { rng.below(rarity) == 0 }
+      if is_solved { solves.push((tester, puzzle)) }
+    }
+  }
+
+  solves
+}
+
+test "whichever time is mistyped, steady testers never make a hard puzzle easy" (seed: u64) {
+  set_time_limit(120s)
+  var rng = random.new(seed)
+  slowness = List.filled_by(12, _ => 1 + rng.below(4))
+  truth = List.filled_by(12, _ => 1 + rng.below(30))
+  solves = team_solves(edit rng)
+  var state = state_after(
+    solves.map(((tester, puzzle)) => {
+      (
+        dozen[tester],
+        dozen[puzzle],
+        Outcome.solved(Minutes.units(100 * slowness[tester] * truth[puzzle])),
+      )
+    }),
+    dozen,
+  )
+
+  setting = EasySetting { yardstick_id: dozen[0], minutes: 20, places: 1 }
+  for (key, row) in state.assignments.all().to_list() {
+    :solved(minutes) = row.outcome else panic("they're all solves")
+    slip = Minutes.units(if rng.below(2) == 0 { minutes.units / 10 } else { minutes.units * 10 })
+    state.save_assignment(key, Assignment { ..row, outcome: :solved(slip) })
+    for puzzle in report(state, setting).easy {
+      expect truth[dozen.find(puzzle.id) else panic("not uploaded")] * slowness[0] <= 20
+    }
+
+    state.save_assignment(key, row)
+  }
+}
+
 // ## A slow model of the votes, and of who gets what
 
 data Attempt { tester: Text, puzzle: Text, outcome: Outcome }
@@ -367,6 +415,22 @@ fn Model.linked_to(self, tester: Str) -> Set<Text> {
   found
 }
 
+// Three chains share no solve exactly when the loss of any two solves leaves a chain (Menger).
+fn Model.measured(self, yardstick_id: Str) -> Set<Text> {
+  if @shared(yardstick_id) < 3 { return Set() }
+  var measured = @linked_to(yardstick_id)
+  for second in 0..@solves.size {
+    for first in 0..second {
+      var rest = Model { attempts: [], solves: @solves }
+      _ = rest.solves.remove(second)
+      _ = rest.solves.remove(first)
+      measured = measured.intersection(rest.linked_to(yardstick_id))
+    }
+  }
+
+  measured
+}
+
 // Each tester's slowness, as the running order has it before it's rounded.
 fn slowness_in(state: State) -> Map<Text, F64> {
   var slowness = Map<Text, F64>()
@@ -381,7 +445,7 @@ fn slowness_in(state: State) -> Map<Text, F64> {
 
 // Each puzzle's list and its votes for and against, by id.
 fn Model.judge(self, state: State, setting: EasySetting) -> Map<Text, (Verdict, Int, Int)> {
-  (slowness, group) = (slowness_in(state), @linked_to(setting.yardstick_id))
+  (slowness, measured) = (slowness_in(state), @measured(setting.yardstick_id))
   var judged = Map<Text, (Verdict, Int, Int)>()
   for (id, puzzle) in state.puzzles.all().to_list() {
     if puzzle.is_withdrawn or state.is_ambiguous(puzzle) { continue }
@@ -389,7 +453,7 @@ fn Model.judge(self, state: State, setting: EasySetting) -> Map<Text, (Verdict, 
     for it in @attempts.filter(it => it.puzzle == id) {
       if it.outcome is :wrong(_) | :gave_up { con += 1 }
       :solved(minutes) = it.outcome else continue
-      if group.has(it.tester) and @shared(it.tester) >= 3 and @shared(setting.yardstick_id) >= 3 {
+      if measured.has(it.tester) {
         hers = slowness.get(setting.yardstick_id) else panic("she's measured")
         theirs = slowness.get(it.tester) else panic("they're measured")
         hundredths = (F64(minutes.units) * hers / theirs + 0.000_1).round()
@@ -486,6 +550,24 @@ fn with_times_multiplied(take state: State, tester: Str, factor: Int) -> State {
   }
 
   state
+}
+
+test "a tester is measured exactly when no two solves are all that join them to the yardstick" (
+  seed: u64,
+) {
+  set_time_limit(120s)
+  var rng = random.new(seed)
+  puzzle_ids = dozen.map(letter => "puzzle {letter}")
+  state = state_after(
+    team_solves(edit rng)
+      .map(((tester, at)) => (dozen[tester], puzzle_ids[at][..], Outcome.solved(5))),
+    puzzle_ids.map(id => id[..]),
+  )
+
+  so_far = results.gather(state)
+  voters = votes.measured_testers(so_far, chains.find_groups(so_far.solvers), "a")
+  expected = Model(state).measured("a").keys().filter(id => state.testers.has(id))
+  expect voters.map(voter => voter.solver.id).sorted() == expected.sorted()
 }
 
 // Some of the uploads are copies. A run has to be long for anyone to be measured, so its steps come
