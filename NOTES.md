@@ -27,6 +27,7 @@
 15. A claim is either returned or taken back, and never both.
 16. Nothing that a tester is shown depends on the order in which the editor listed the regions or
     their cells.
+17. If the testers keep a steady pace, one mistyped time never makes a hard puzzle easy.
 
 ## Other rules
 - There is one desk, and only the editor creates accounts, since someone with two could get a grid
@@ -64,6 +65,6 @@
 - At the yardstick's pace, a time that's halfway between two hundredths is rounded up, and one
   that's too large to write is a vote against.
 - A wrong answer or a give-up is a vote against even while the yardstick isn't measured.
-- A withdrawn puzzle counts among the three that a measured tester shares. An ambiguous one doesn't.
+- A withdrawn puzzle counts among the three that a tester shares. An ambiguous one doesn't.
 - Leads don't decide between puzzles that would each join a tester to another group.
 - A `minutes` or `slowness` too large to write is null, and the order is still right.

@@ -97,11 +97,16 @@ call $editor /easy-section -X PUT --json '{"tester": "'$yardstick'", "minutes": 
  "not_easy": []}
 ```
 
-Ann's solve has no vote yet, because she isn't *measured*. A tester is measured once they're in the
-yardstick's group and share three solved puzzles with others, and no solve has a vote until the
-yardstick is. A measured tester's time is then put at her pace, and rounded to two places. At or
-under `minutes` it's a vote `for` the puzzle, and otherwise `against`. Anyone's wrong answer or
-give-up is a vote against. A puzzle's *lead* is its votes for, less its votes against.
+Ann's solve has no vote yet, because she isn't *measured*. The yardstick is measured once she shares
+three solved puzzles with others. Any other tester is measured only if three chains lead from them
+to her, and no two use the same solve. A chain runs from a tester to a puzzle that they solved, to
+another tester who solved it, and so on, and the three may pass through the same testers and
+puzzles. Withdrawn puzzles and dismissed testers count, and ambiguous puzzles don't. **This outvotes
+one slip in a time, and not always two.**
+
+A measured tester's time is put at her pace, and rounded to two places. At or under `minutes` it's a
+vote `for` the puzzle, and otherwise `against`. Anyone's wrong answer or give-up is a vote against.
+A puzzle's *lead* is its votes for, less its votes against.
 
 | List | A puzzle is in it with |
 |-|-|
@@ -216,11 +221,10 @@ means.
   refusal" hold whatever the easy section's setting is.
 - **The easy section.** Each puzzle that's neither withdrawn nor ambiguous is in exactly one list,
   the one that its `for` and `against` call for, and `short_by` follows from `easy`. An easy puzzle
-  has stored solves by three different measured testers, whose times are within the limit once
-  they're converted. Whatever the paces, it has at least three solves, and at least two more solves
-  than failures. That a converted time is the yardstick's pace is only tested, and so is that every
-  vote is counted. A pace is only as good as the times behind it: if just one time joins some
-  testers to the yardstick, a slip in it can make their hard puzzles `easy`.
+  has stored solves by three different testers who each share three puzzles, and whose times are
+  within the limit once they're converted. Whatever the paces, it has at least three solves, and at
+  least two more solves than failures. That three chains join those testers to the yardstick is only
+  tested. So is that a converted time is her pace, and that every vote is counted.
 
 The compiler checks that a stored solution can only be read with the editor's credentials, and that
 only an upload or the check of an answer can compare one with a guess.
@@ -240,6 +244,8 @@ only she can dismiss a tester or reset their password is left to the routes, and
 - That testers who solve everything they're given end in one group, even if the book has copies.
 - The rest of the running order: that a harder grade never shows as fewer minutes, ties, the order
   of the groups, their lists of testers, the titles, and why a puzzle is unranked.
+- Who is measured, against a model, and that among steady testers no one mistyped time makes a hard
+  puzzle easy.
 - That multiplying one tester's times moves no time at another's pace, even by a hundredth, and so
   changes no verdict. Also the order of the easy section's lists, and their titles and `minutes`.
 - That a claim that was taken back isn't among the `attempts`, and changes nobody else's next

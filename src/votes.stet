@@ -5,6 +5,7 @@ import ./choosing { wanted_shared_puzzles }
 import ./grading { Conversion }
 import ./results { has_solved, Results, solve_count }
 import ./state { EasySetting, Minutes, State }
+import ./three_chains
 
 pub data Votes { in_favor: Size, against: Size }
 pub type Verdict = easy | in_doubt | not_easy
@@ -98,8 +99,12 @@ pub fn measured_testers(so_far: Results, groups: [Group], yardstick_id: Str) -> 
   if so_far.shared_puzzles(yardstick_id) < wanted_shared_puzzles { return [] }
   (group, at) = chains.find_tester(groups, yardstick_id) else panic("every solver is in a group")
   conversions = grading.conversions_to(group, at)
+  joined = three_chains.joined_to(group, at)
   so_far.solvers.filter_map(solver => {
     conversion = try conversions.get(solver.id)
+    if not joined.has(solver.id) { return none }
+
+    // Three chains imply this, but that's only tested, and the claims rest on it.
     if so_far.shared_puzzles(solver.id) < wanted_shared_puzzles { return none }
     Voter { solver, conversion }
   })

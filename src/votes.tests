@@ -74,6 +74,19 @@ test "a solve has no vote if its tester shares too few puzzles, or is in another
   expect tally_of(state, "di", 5) == "d+2-0 e+2-0 f+2-0"
 }
 
+// Di shares three puzzles, but only with Bo, who has two or three in common with Ann.
+test "chains may pass through the same tester, but not the same solve" {
+  bo_on_c: Hundredths = each(5, 0)
+  state = after_solves([
+    ("ann", [5, 5, 5]),
+    ("bo", [5, 5, bo_on_c, 5, 5, 5]),
+    ("cy", [0, 0, 5]),
+    ("di", [0, 0, 0, 5, 5, 5]),
+  ])
+  expect tally_of(state, "ann", 5)
+    == if bo_on_c > 0 { "a+2-0 b+2-0 c+2-0 d+2-0 e+2-0 f+2-0" } else { "a+1-0 b+1-0 c+1-0" }
+}
+
 test "anyone's failure is a vote against, even if the yardstick isn't measured" {
   state = after_solves(
     [("ann", [4, 5, 6]), ("bo", [4, 5, 6]), ("cy", [4, 5])],
