@@ -300,6 +300,41 @@ test "a mistyped time makes nothing easy, and it takes three chains to outvote i
   })
 }
 
+test "a puzzle that's shown over the limit is in doubt, whatever its votes for" with scenarios {
+  with_server(() => {
+    editor = log_in_editor()
+    ids = ["A", "B", "C", "P"].map(title => upload(editor, title))
+    for name in ["ann", "bob", "cy"] {
+      tester = new_tester(editor, name)
+      for id in ids {
+        solve_next(tester, id, if id == ids[3] { 9 } else { 20 })
+      }
+    }
+
+    for id in ids[1..3] { expect editor.delete("/puzzles/{id}").status() == 204 }
+    for name in ["dee", "eve", "flo", "gus"] {
+      tester = new_tester(editor, name)
+      solve_next(tester, ids[0], 20)
+      solve_next(tester, ids[3], 60)
+    }
+
+    _ = set_to(editor, "ann", "10", 2)
+    expect_report(editor, "", "P (23.24, 3, 0)", "A (7.75, 0, 3)", 2)
+    _ = set_to(editor, "ann", "23.23", 2)
+    expect_report(editor, "A (7.75, 3, 0)", "P (23.24, 3, 0)", "", 1)
+    _ = set_to(editor, "ann", "23.24", 2)
+    expect_report(editor, "A (7.75, 3, 0) P (23.24, 3, 0)", "", "", 0)
+
+    // While it's in doubt it goes out ahead of A, which has been handed out as often.
+    _ = set_to(editor, "ann", "23.23", 2)
+    hal = new_tester(editor, "hal")
+    more = ["Q", "R", "S"].map(title => upload(editor, title))
+    for id in more { solve_next(log_in("ann"), id, 20) }
+    for id in more { solve_next(hal, id, 20) }
+    expect claim_next(hal) == ids[3]
+  })
+}
+
 test "her group's puzzles come first, as in the running order, and then the rest by upload" {
   state = state_after(
     [
