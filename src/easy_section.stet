@@ -72,6 +72,9 @@ fn report(state: State, setting: EasySetting) -> Report {
     puzzle.in_favor >= 3 and puzzle.in_favor >= puzzle.against + 2
   }
 
+  // No puzzle is called easy while the report shows it over the limit.
+  claim every puzzle in result.easy { is_shown_within(puzzle, result.minutes) }
+
   claim every puzzle in result.not_easy { puzzle.against >= puzzle.in_favor + 2 }
   claim every puzzle in result.in_doubt {
     puzzle.against < puzzle.in_favor + 2
@@ -175,6 +178,10 @@ fn standings_for(
 // ## Terms for the claims
 
 spec fn times_listed(puzzles: [Judged], id: Str) -> Int { puzzles.count(puzzle => puzzle.id == id) }
+
+spec fn is_shown_within(puzzle: Judged, limit: Minutes) -> Bool {
+  puzzle.minutes is some(shown) and shown.units <= limit.units
+}
 
 spec fn shows_votes(puzzle: Judged, counted: Map<Text, Votes>) -> Bool {
   counted.get(puzzle.id) is some(cast)

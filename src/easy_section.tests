@@ -414,6 +414,29 @@ test "whichever time is mistyped, steady testers never make a hard puzzle easy" 
   }
 }
 
+// A verdict depends on `minutes`. The times are long, since that's where a billionth is likeliest
+// to tip a rounding.
+test "multiplying another tester's times changes nothing in the report" (seed: u64) {
+  var rng = random.new(seed)
+  state = state_after(
+    team_solves(edit rng).map(((tester, puzzle)) => {
+      hundredths = 500_000 + rng.below(500_000)
+      (
+        dozen[tester],
+        dozen[puzzle],
+        Outcome.solved(Minutes.units(hundredths * if tester == 0 { 10 } else { 1 })),
+      )
+    }),
+    dozen,
+  )
+
+  setting = EasySetting { yardstick_id: dozen[0], minutes: 75_000, places: 12 }
+  shown = report(state, setting)
+  for tester in dozen[1..] {
+    expect report(with_times_multiplied(copy state, tester, 2 + rng.below(9)), setting) == shown
+  }
+}
+
 // ## A slow model of the votes, and of who gets what
 
 data Attempt { tester: Text, puzzle: Text, outcome: Outcome }
