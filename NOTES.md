@@ -28,6 +28,7 @@
 16. Nothing that a tester is shown depends on the order in which the editor listed the regions or
     their cells.
 17. If the testers keep a steady pace, one mistyped time never makes a hard puzzle easy.
+18. A puzzle is never called easy while the report shows it over the limit.
 
 ## Other rules
 - There is one desk, and only the editor creates accounts, since someone with two could get a grid

@@ -110,7 +110,7 @@ A puzzle's *lead* is its votes for, less its votes against.
 
 | List | A puzzle is in it with |
 |-|-|
-| `easy` | at least three votes for, and a lead of at least 2 |
+| `easy` | at least three votes for, a lead of at least 2, and `minutes` at or under the limit |
 | `not_easy` | a lead of -2 or less |
 | `in_doubt` | anything else |
 
@@ -118,8 +118,10 @@ So **two testers can never make a puzzle easy.** Copies are judged separately, w
 ambiguous puzzles aren't listed, and a verdict can change with each new result or setting.
 
 `short_by` is how many more easy puzzles are needed. A puzzle's `minutes` is its grade at the
-yardstick's pace, or null if it isn't in her group or is too large to write. Each list has her
-group's puzzles first, as in the running order, and then the rest in order of upload.
+yardstick's pace, or null if it isn't in her group or is too large to write. It also rests on
+times that have no vote, so a puzzle with every vote for it is still `in_doubt` if its `minutes` is
+over the limit, or null. Each list has her group's puzzles first, as in the running order, and then
+the rest in order of upload.
 
 This release opens an earlier one's data, but an earlier one won't open data that has a setting.
 
@@ -220,8 +222,8 @@ means.
   section is short. So is the rest of the order of preference. "No grid twice" and "No needless
   refusal" hold whatever the easy section's setting is.
 - **The easy section.** Each puzzle that's neither withdrawn nor ambiguous is in exactly one list,
-  the one that its `for` and `against` call for, and `short_by` follows from `easy`. An easy puzzle
-  has stored solves by three different testers who each share three puzzles, and whose times are
+  the one that its `for`, `against` and `minutes` call for, so none is easy while it's shown over
+  the limit. `short_by` follows from `easy`. An easy puzzle has stored solves by three different testers who each share three puzzles, and whose times are
   within the limit once they're converted. Whatever the paces, it has at least three solves, and at
   least two more solves than failures. That three chains join those testers to the yardstick is only
   tested. So is that a converted time is her pace, and that every vote is counted.
@@ -246,8 +248,9 @@ only she can dismiss a tester or reset their password is left to the routes, and
   of the groups, their lists of testers, the titles, and why a puzzle is unranked.
 - Who is measured, against a model, and that among steady testers no one mistyped time makes a hard
   puzzle easy.
-- That multiplying one tester's times moves no time at another's pace, even by a hundredth, and so
-  changes no verdict. Also the order of the easy section's lists, and their titles and `minutes`.
+- That multiplying one tester's times moves no time or grade at another's pace, even by a hundredth,
+  and so changes no verdict. Also the order of the easy section's lists, and their titles and
+  `minutes`.
 - That a claim that was taken back isn't among the `attempts`, and changes nobody else's next
   puzzle. Also `holding`, and that a dismissal takes the puzzle back, even in a crash or a race.
 - That an upload saves the grid and the solution that were sent.

@@ -5,7 +5,7 @@ import server/http { Request, Response }
 import server/verbs { Verbs }
 import ./access { Editor }
 import ./chains { Group }
-import ./grading { Hundredths }
+import ./grading { Hundredths, Paced }
 import ./results { failure_count, Results, solve_count }
 import ./running_order
 import ./state { database, EasySetting, Minutes, Places, State }
@@ -58,7 +58,9 @@ Judged is Json {
   in_favor as "for"
 }
 
-fn Judged.verdict(self) -> Verdict { Votes { in_favor: @in_favor, against: @against }.verdict() }
+fn Judged.verdict(self, limit: Minutes) -> Verdict {
+  Votes { in_favor: @in_favor, against: @against }.verdict(@minutes, limit)
+}
 
 fn report(state: State, setting: EasySetting) -> Report {
   claim every id: Text {
@@ -78,7 +80,9 @@ fn report(state: State, setting: EasySetting) -> Report {
   claim every puzzle in result.not_easy { puzzle.against >= puzzle.in_favor + 2 }
   claim every puzzle in result.in_doubt {
     puzzle.against < puzzle.in_favor + 2
-      and (puzzle.in_favor < 3 or puzzle.in_favor < puzzle.against + 2)
+      and (puzzle.in_favor < 3
+        or puzzle.in_favor < puzzle.against + 2
+        or not is_shown_within(puzzle, result.minutes))
   }
 
   claim result.short_by == max(setting.places - result.easy.size, 0)
@@ -86,8 +90,9 @@ fn report(state: State, setting: EasySetting) -> Report {
   // An easy puzzle has three different measured testers who solved it within the limit.
   claim if state.has_own_keys() {
     gathered = results.gather(state)
-    voters =
-      votes.measured_testers(gathered, chains.find_groups(gathered.solvers), setting.yardstick_id)
+    found = chains.find_groups(gathered.solvers)
+    at_pace = votes.at_her_pace(found, setting.yardstick_id)
+    voters = votes.measured_testers(gathered, found, at_pace, setting.yardstick_id)
     votes.are_measured(state, voters) and every puzzle in result.easy {
       voters.count(voter => voter.solved_within(puzzle.id, setting.minutes)) >= 3
     }
@@ -102,25 +107,28 @@ fn report(state: State, setting: EasySetting) -> Report {
 
   so_far = results.gather(state)
   groups = chains.find_groups(so_far.solvers)
-  counted = votes.count(state, so_far, groups, setting)
-  puzzles = in_order(state, counted, standings_for(state, so_far, groups, setting.yardstick_id))
-  proof each_is_in_one_list(puzzles)
-  easy = with_verdict(puzzles, :easy)
+  paced = votes.at_her_pace(groups, setting.yardstick_id)
+  counted = votes.count(state, so_far, groups, paced, setting)
+  puzzles =
+    in_order(state, counted, paced, positions_for(state, so_far, groups, setting.yardstick_id))
+  proof each_is_in_one_list(puzzles, setting.minutes)
+  easy = with_verdict(puzzles, :easy, setting.minutes)
   Report {
     tester: setting.yardstick_id,
     minutes: setting.minutes,
     places: setting.places,
     short_by: votes.short_by(setting, easy.size),
     easy,
-    in_doubt: with_verdict(puzzles, :in_doubt),
-    not_easy: with_verdict(puzzles, :not_easy),
+    in_doubt: with_verdict(puzzles, :in_doubt, setting.minutes),
+    not_easy: with_verdict(puzzles, :not_easy, setting.minutes),
   }
 }
 
 fn in_order(
   state: State,
   counted: Map<Text, Votes>,
-  standings: Map<Text, Standing>,
+  paced: Paced,
+  positions: Map<Text, Size>,
 ) -> List<Judged> {
   claim every id: Text {
     times_listed(result, id) == if counted.has(id) { 1 } else { 0 }
@@ -142,37 +150,32 @@ fn in_order(
       title: state.puzzle(id).title,
       in_favor: cast.in_favor,
       against: cast.against,
-      minutes: standings.get(id)?.minutes,
+      minutes: paced.minutes.get(id),
     })
   }
 
   // The sort is stable, so those outside her group follow in order of upload.
-  by_upload.sorted_by(puzzle => standings.get(puzzle.id)?.place else standings.size)
+  by_upload.sorted_by(puzzle => positions.get(puzzle.id) else positions.size)
 }
 
-fn with_verdict(puzzles: [Judged], verdict: Verdict) -> List<Judged> {
-  puzzles.filter(puzzle => puzzle.verdict() == verdict)
+fn with_verdict(puzzles: [Judged], verdict: Verdict, limit: Minutes) -> List<Judged> {
+  puzzles.filter(puzzle => puzzle.verdict(limit) == verdict)
 }
 
-// A puzzle's place in the running order, and its grade at the yardstick's pace.
-data Standing { place: Size, minutes: Hundredths? }
-
-// This has just the puzzles of the yardstick's group, by id.
-fn standings_for(
+// Each puzzle's position in the running order, by id. This has just those of the yardstick's group.
+fn positions_for(
   state: State,
   so_far: Results,
   groups: [Group],
   yardstick_id: Str,
-) -> Map<Text, Standing> {
-  var standings = Map<Text, Standing>()
-  (group, at) = chains.find_tester(groups, yardstick_id) else return standings
-  grades = grading.grade(group)
-  for place, puzzle in running_order.rank_puzzles(state, so_far, grades) {
-    minutes = grading.rounded_half_up(puzzle.difficulty + grades.slowness[at])
-    standings[puzzle.id] = Standing { place, minutes }
+) -> Map<Text, Size> {
+  var positions = Map<Text, Size>()
+  (group, _) = chains.find_tester(groups, yardstick_id) else return positions
+  for at, puzzle in running_order.rank_puzzles(state, so_far, grading.grade(group)) {
+    positions[puzzle.id] = at
   }
 
-  standings
+  positions
 }
 
 // ## Terms for the claims
@@ -189,11 +192,11 @@ spec fn shows_votes(puzzle: Judged, counted: Map<Text, Votes>) -> Bool {
     and cast.against == puzzle.against
 }
 
-proof fn each_is_in_one_list(puzzles: [Judged]) {
+proof fn each_is_in_one_list(puzzles: [Judged], limit: Minutes) {
   claim every id: Text {
-    times_listed(with_verdict(puzzles, :easy), id)
-        + times_listed(with_verdict(puzzles, :in_doubt), id)
-        + times_listed(with_verdict(puzzles, :not_easy), id)
+    times_listed(with_verdict(puzzles, :easy, limit), id)
+        + times_listed(with_verdict(puzzles, :in_doubt, limit), id)
+        + times_listed(with_verdict(puzzles, :not_easy, limit), id)
       == times_listed(puzzles, id)
   }
 }

@@ -366,6 +366,27 @@ test "a grade that's halfway between two hundredths is rounded as its vote is" {
   expect shown.in_doubt[1].minutes == some(10.01)
 }
 
+// Di is ten million times as fast as Ann, and four testers with no vote are that much faster again.
+test "a puzzle whose grade is too large to write is in doubt, whatever its votes for" {
+  ids: List<Str> = ["a", "b", "c", "d", "e", "f", "g", "h", "p"]
+  var attempts = List<(Str, Str, Outcome)>()
+  for name in ["ann", "bo", "cy"] {
+    for id in ids[..4] { attempts.push((name, id, :solved(100_000))) }
+    attempts.push((name, "p", :solved(5)))
+  }
+
+  for at, name in ["ed", "flo", "gus", "hal"] {
+    attempts.extend([("di", ids[at], Outcome.solved(0.01)), ("di", ids[at + 4], :solved(100_000))])
+    attempts.extend([(name, ids[at + 4], Outcome.solved(0.01)), (name, "p", :solved(100_000))])
+  }
+
+  setting = EasySetting { yardstick_id: "ann", minutes: 10, places: 1 }
+  shown = report(state_after(attempts, ids), setting)
+  expect shown.in_doubt.last()
+    is some(Judged { id: "p", in_favor: 3, against: 0, minutes: none, .. })
+  expect shown.easy.is_empty() and shown.short_by == 1
+}
+
 // ## Harm that must never be done
 
 const dozen: [Str] = ["a", "b", "c", "d", "e", "f", "g", "h", "i", "j", "k", "l"]
@@ -489,21 +510,22 @@ fn Model.measured(self, yardstick_id: Str) -> Set<Text> {
   measured
 }
 
-// Each tester's slowness, as the running order has it before it's rounded.
-fn slowness_in(state: State) -> Map<Text, F64> {
-  var slowness = Map<Text, F64>()
+// Each tester's slowness and each puzzle's minutes, as the running order has them before they're
+// rounded.
+fn grades_in(state: State) -> Map<Text, F64> {
+  var scores = Map<Text, Int>()
   for group in chains.find_groups(results.gather(state).solvers) {
-    for at, score in grading.grade(group).slowness {
-      slowness[group.solvers[at].id] = (F64(score) / 1_000_000_000.0).exp()
-    }
+    grades = grading.grade(group)
+    for at, score in grades.slowness { scores[group.solvers[at].id] = score }
+    for id, score in grades.difficulty { scores[id] = score }
   }
 
-  slowness
+  Map.of_pairs(scores.map((id, score) => (copy id, (F64(score) / 1_000_000_000.0).exp())))
 }
 
 // Each puzzle's list and its votes for and against, by id.
 fn Model.judge(self, state: State, setting: EasySetting) -> Map<Text, (Verdict, Int, Int)> {
-  (slowness, measured) = (slowness_in(state), @measured(setting.yardstick_id))
+  (grades, measured) = (grades_in(state), @measured(setting.yardstick_id))
   var judged = Map<Text, (Verdict, Int, Int)>()
   for (id, puzzle) in state.puzzles.all().to_list() {
     if puzzle.is_withdrawn or state.is_ambiguous(puzzle) { continue }
@@ -512,14 +534,17 @@ fn Model.judge(self, state: State, setting: EasySetting) -> Map<Text, (Verdict, 
       if it.outcome is :wrong(_) | :gave_up { con += 1 }
       :solved(minutes) = it.outcome else continue
       if measured.has(it.tester) {
-        hers = slowness.get(setting.yardstick_id) else panic("she's measured")
-        theirs = slowness.get(it.tester) else panic("they're measured")
+        hers = grades.get(setting.yardstick_id) else panic("she's measured")
+        theirs = grades.get(it.tester) else panic("they're measured")
         hundredths = (F64(minutes.units) * hers / theirs + 0.000_1).round()
         if hundredths <= F64(setting.minutes.units) { pro += 1 } else { con += 1 }
       }
     }
 
-    list: Verdict = if pro > 2 and pro > con + 1 {
+    is_within = grades.get(id) is some(minutes)
+      and grades.get(setting.yardstick_id) is some(hers)
+      and (100.0 * minutes * hers + 0.000_1).round() <= F64(setting.minutes.units)
+    list: Verdict = if pro > 2 and pro > con + 1 and is_within {
       :easy
     } else if con > pro + 1 {
       :not_easy
@@ -623,7 +648,8 @@ test "a tester is measured exactly when no two solves are all that join them to 
   )
 
   so_far = results.gather(state)
-  voters = votes.measured_testers(so_far, chains.find_groups(so_far.solvers), "a")
+  groups = chains.find_groups(so_far.solvers)
+  voters = votes.measured_testers(so_far, groups, votes.at_her_pace(groups, "a"), "a")
   expected = Model(state).measured("a").keys().filter(id => state.testers.has(id))
   expect voters.map(voter => voter.solver.id).sorted() == expected.sorted()
 }

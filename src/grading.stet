@@ -70,23 +70,34 @@ pub fn Conversion.apply(self, minutes: Minutes) -> Hundredths? {
 // enough to make that up, and only a tenth of a hundredth at the longest time that can be returned.
 const shortfall = 10
 
-pub fn rounded_half_up(score: Score) -> Hundredths? { amount_of(score + shortfall) }
+fn rounded_half_up(score: Score) -> Hundredths? { amount_of(score + shortfall) }
 
-// How to put each of the group's solvers, by id, at the pace of the one at this position.
+// A group at one solver's pace: how to convert each solver's times, and each puzzle's grade, by id.
+// A grade that's too large to write is left out.
+pub data Paced {
+  conversions: Map<Text, Conversion> = Map(),
+  minutes: Map<Text, Hundredths> = Map(),
+}
+
+// Puts the group at the pace of the solver at this position.
 //
 // This is the same fit as in `grade`, but with each solver's times in units of their first. So
 // multiplying those times changes nothing that the fit is given, and can't even tip a rounding.
-pub fn conversions_to(group: Group, yardstick: Size) -> Map<Text, Conversion> {
-  claim every id, _ in result { group.has_tester(id) }
-
-  slowness = fit_slowness(readings_of(group, first_time), group.puzzles.size)
+pub fn at_pace_of(group: Group, yardstick: Size) -> Paced {
+  (ids, readings) = (group.puzzles.keys(), readings_of(group, first_time))
+  slowness = fit_slowness(readings, ids.size)
   own_pace = slowness[yardstick] + score_of(first_time(group.solvers[yardstick]))
   var conversions = Map<Text, Conversion>()
   for at, solver in group.solvers {
     conversions[solver.id] = Conversion { unit: first_time(solver), shift: own_pace - slowness[at] }
   }
 
-  conversions
+  var minutes = Map<Text, Hundredths>()
+  for at, times in adjusted_times(readings, slowness, ids.size) {
+    if rounded_half_up(median(times) + own_pace) is some(amount) { minutes[ids[at]] = amount }
+  }
+
+  Paced { conversions, minutes }
 }
 
 fn first_time(solver: Solver) -> Minutes {

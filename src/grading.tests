@@ -179,10 +179,10 @@ test "no set of testers fits the times better by being called faster or slower" 
 }
 
 // Takes a table of hundredths, and returns each solve at one tester's pace, by row and column.
-fn at_pace_of(hundredths: [List<Int>], yardstick: Int) -> Map<(Text, Text), Hundredths?> {
+fn times_at_pace_of(hundredths: [List<Int>], yardstick: Int) -> Map<(Text, Text), Hundredths?> {
   [group] = groups_of(hundredths, 0.01) else panic("it isn't one group")
   at = group.solvers.find_where(solver => solver.id == "{yardstick}") else panic("no such row")
-  conversions = conversions_to(group, at)
+  conversions = at_pace_of(group, at).conversions
   Map.of_pairs(group.solvers.flat_map(solver => {
     conversion = conversions.get(solver.id) else panic("everyone has one")
     solver.times.map((id, minutes) => ((copy solver.id, copy id), conversion.apply(minutes)))
@@ -205,7 +205,7 @@ test "a time is put at another's pace by their unrounded slowness, and a half is
   })
 
   yardstick = rng.below(testers)
-  paced = at_pace_of(hundredths, yardstick)
+  paced = times_at_pace_of(hundredths, yardstick)
   for tester, row in hundredths {
     for puzzle, time in row {
       if time == 0 { continue }
@@ -217,7 +217,7 @@ test "a time is put at another's pace by their unrounded slowness, and a half is
 
 test "the yardstick's own times stay as they are, even the longest and the shortest" {
   times: List<Int> = [each(1, 7, 9_999_999), 1, 9_999_999, 10_000_000]
-  paced = at_pace_of([times, [5, 3, 11, 2]], 0)
+  paced = times_at_pace_of([times, [5, 3, 11, 2]], 0)
   for at, time in times {
     expect paced.get(("0", "{at}")) == some(some(Hundredths.units(time)))
   }
@@ -231,11 +231,28 @@ test "however erratic the times, a conversion is by the slowness that the grades
   [group] = groups_of(random_table(edit rng, testers, (_, _) => 1 + noise.below(90)))
     else panic("it isn't one group")
   (slowness, yardstick) = (grade(group).slowness, rng.below(testers))
-  conversions = conversions_to(group, yardstick)
+  conversions = at_pace_of(group, yardstick).conversions
   for at, solver in group.solvers {
     conversion = conversions.get(solver.id) else panic("everyone has one")
     ratio = conversion.shift - score_of(conversion.unit)
     expect (ratio - (slowness[yardstick] - slowness[at])).abs() <= rounding
+  }
+}
+
+test "however erratic the times, a grade at a tester's pace is the grade by their slowness" (
+  seed: u64,
+  testers: Testers,
+) {
+  var rng = random.new(seed), noise = random.new(seed +% 1)
+  [group] = groups_of(random_table(edit rng, testers, (_, _) => 1 + noise.below(90)))
+    else panic("it isn't one group")
+  (grades, yardstick) = (grade(group), rng.below(testers))
+  paced = at_pace_of(group, yardstick)
+  for id, difficulty in grades.difficulty {
+    score = difficulty + grades.slowness[yardstick]
+    expect (amount_of(score - rounding) else panic("too large"))
+      <= (paced.minutes.get(id) else panic("too large"))
+      <= (amount_of(score + rounding) else panic("too large"))
   }
 }
 
@@ -251,5 +268,5 @@ test "multiplying one tester's times moves nobody's by a hundredth, at another's
   for edit time in before[changed] { time *= from }
   for edit time in after[changed] { time *= to }
   yardstick = (changed + 1 + rng.below(testers - 1)) % testers
-  expect at_pace_of(after, yardstick) == at_pace_of(before, yardstick)
+  expect times_at_pace_of(after, yardstick) == times_at_pace_of(before, yardstick)
 }

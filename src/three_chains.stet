@@ -10,6 +10,8 @@ const wanted_chains = 3
 // The ids of the solver at this position, and of those from whom three chains lead to her, no two
 // of which use the same solve.
 pub fn joined_to(group: Group, yardstick: Size) -> Set<Text> {
+  claim every id in result { group.has_tester(id) }
+
   var web = Web(group), joined = Set<Text>()
   web.status[yardstick] = :joined
   for at, solver in group.solvers {

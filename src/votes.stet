@@ -2,7 +2,7 @@
 // follows the present results and setting.
 import ./chains { Group, Solver }
 import ./choosing { wanted_shared_puzzles }
-import ./grading { Conversion }
+import ./grading { Conversion, Hundredths, Paced }
 import ./results { has_solved, Results, solve_count }
 import ./state { EasySetting, Minutes, State }
 import ./three_chains
@@ -12,9 +12,17 @@ pub type Verdict = easy | in_doubt | not_easy
 
 pub fn Votes.lead(self) -> Int { @in_favor - @against }
 
-pub fn Votes.verdict(self) -> Verdict {
-  if @in_favor >= 3 and @lead() >= 2 { return :easy }
+// `minutes` is the puzzle's grade at the yardstick's pace, which also rests on times with no vote.
+pub fn Votes.verdict(self, minutes: Hundredths?, limit: Minutes) -> Verdict {
+  is_within = minutes is some(grade) and grade.units <= limit.units
+  if @in_favor >= 3 and @lead() >= 2 and is_within { return :easy }
   if @lead() <= -2 { :not_easy } else { :in_doubt }
+}
+
+// The yardstick's group at her pace, which is empty if she has solved nothing.
+pub fn at_her_pace(groups: [Group], yardstick_id: Str) -> Paced {
+  (group, at) = chains.find_tester(groups, yardstick_id) else return Paced {}
+  grading.at_pace_of(group, at)
 }
 
 // The votes on each puzzle that's neither withdrawn nor ambiguous, by id, in order of upload.
@@ -22,11 +30,12 @@ pub fn count(
   state: State,
   so_far: Results,
   groups: [Group],
+  paced: Paced,
   setting: EasySetting,
 ) -> Map<Text, Votes> {
   claim every id: Text { result.has(id) == is_judged(state, id) }
   claim every id, votes in result {
-    votes.in_favor == measured_testers(so_far, groups, setting.yardstick_id)
+    votes.in_favor == measured_testers(so_far, groups, paced, setting.yardstick_id)
       .count(voter => voter.solved_within(id, setting.minutes))
   }
 
@@ -35,7 +44,7 @@ pub fn count(
     every id, votes in result { votes.in_favor <= solve_count(state, id) }
   }
 
-  voters = measured_testers(so_far, groups, setting.yardstick_id)
+  voters = measured_testers(so_far, groups, paced, setting.yardstick_id)
   var counted = Map<Text, Votes>()
   for id in state.puzzles.all().keys() {
     puzzle = state.puzzle(id)
@@ -58,11 +67,18 @@ pub fn short_by(setting: EasySetting, easy_count: Size) -> Int {
 pub fn leads_in_doubt(state: State, so_far: Results, groups: [Group]) -> Map<Text, Int> {
   var leads = Map<Text, Int>()
   setting = state.easy_setting else return leads
-  counted = count(state, so_far, groups, setting)
-  easy_count = counted.count((_, votes) => votes.verdict() is :easy)
+
+  // The paces take a while to fit, and decide nothing until she's measured.
+  is_measured = so_far.shared_puzzles(setting.yardstick_id) >= wanted_shared_puzzles
+  paced = if is_measured { at_her_pace(groups, setting.yardstick_id) } else { Paced {} }
+  counted = count(state, so_far, groups, paced, setting)
+  easy_count =
+    counted.count((id, votes) => votes.verdict(paced.minutes.get(id), setting.minutes) is :easy)
   if short_by(setting, easy_count) == 0 { return leads }
   for id, votes in counted {
-    if votes.verdict() is :in_doubt { leads[id] = votes.lead() }
+    if votes.verdict(paced.minutes.get(id), setting.minutes) is :in_doubt {
+      leads[id] = votes.lead()
+    }
   }
 
   leads
@@ -82,7 +98,12 @@ pub fn Voter.solved_within(self, puzzle_id: Str, limit: Minutes) -> Bool {
 }
 
 // Nobody can be put at the yardstick's pace until she's measured herself.
-pub fn measured_testers(so_far: Results, groups: [Group], yardstick_id: Str) -> List<Voter> {
+pub fn measured_testers(
+  so_far: Results,
+  groups: [Group],
+  paced: Paced,
+  yardstick_id: Str,
+) -> List<Voter> {
   claim if so_far.solvers.all_distinct(solver => solver.id) {
     result.all_distinct(voter => voter.solver.id)
   }
@@ -98,10 +119,9 @@ pub fn measured_testers(so_far: Results, groups: [Group], yardstick_id: Str) -> 
 
   if so_far.shared_puzzles(yardstick_id) < wanted_shared_puzzles { return [] }
   (group, at) = chains.find_tester(groups, yardstick_id) else panic("every solver is in a group")
-  conversions = grading.conversions_to(group, at)
   joined = three_chains.joined_to(group, at)
   so_far.solvers.filter_map(solver => {
-    conversion = try conversions.get(solver.id)
+    conversion = try paced.conversions.get(solver.id)
     if not joined.has(solver.id) { return none }
 
     // Three chains imply this, but that's only tested, and the claims rest on it.

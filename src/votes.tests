@@ -22,7 +22,8 @@ fn after_solves(rows: [(Str, List<Hundredths>)], more: [(Str, Str, Outcome)] = [
 fn tally_of(state: State, yardstick_id: Str, minutes: Minutes) -> Text {
   so_far = results.gather(state)
   setting = EasySetting { yardstick_id, minutes, places: 1 }
-  count(state, so_far, chains.find_groups(so_far.solvers), setting)
+  groups = chains.find_groups(so_far.solvers)
+  count(state, so_far, groups, at_her_pace(groups, yardstick_id), setting)
     .filter_map((id, votes) => {
       if votes.in_favor + votes.against == 0 { return none }
       "{id}+{votes.in_favor}-{votes.against}"
@@ -32,16 +33,23 @@ fn tally_of(state: State, yardstick_id: Str, minutes: Minutes) -> Text {
 
 test "easy takes three votes for and a lead of 2, and not easy a lead of -2" {
   expect [(3, 0), (3, 1), (9, 7)].all(((in_favor, against)) => {
-    Votes { in_favor, against }.verdict() is :easy
+    Votes { in_favor, against }.verdict(some(10), 10) is :easy
   })
 
   expect [(0, 0), (2, 0), (3, 2), (0, 1), (8, 9)].all(((in_favor, against)) => {
-    Votes { in_favor, against }.verdict() is :in_doubt
+    Votes { in_favor, against }.verdict(some(10), 10) is :in_doubt
   })
 
   expect [(0, 2), (3, 5)].all(((in_favor, against)) => {
-    Votes { in_favor, against }.verdict() is :not_easy
+    Votes { in_favor, against }.verdict(some(10), 10) is :not_easy
   })
+}
+
+test "a grade that's over the limit, or missing, only turns easy into in doubt" {
+  minutes: Hundredths? = each(some(10.01), none)
+  expect Votes { in_favor: 9, against: 0 }.verdict(minutes, 10) is :in_doubt
+  expect Votes { in_favor: 0, against: 1 }.verdict(minutes, 10) is :in_doubt
+  expect Votes { in_favor: 0, against: 2 }.verdict(minutes, 10) is :not_easy
 }
 
 test "a fast tester's time can be a vote against, and a slow one's a vote for" {
