@@ -3,7 +3,7 @@ import tasks
 import server/scenarios { Reply, TestClient, anonymous, kill, start }
 import ./desk
 import ./histories { meet_fate, state_after }
-import ./samples { boxed, first_cells, other_solution, rows, solution }
+import ./samples { boxed, first_cells, mirrored, other_solution, rows, solution }
 import ./scenes {
   answer, claim_next, log_in, log_in_editor, new_tester, puzzle_json, set_easy, take_from,
   tester_id, with_server,
@@ -332,6 +332,59 @@ test "a puzzle that's shown over the limit is in doubt, whatever its votes for" 
     for id in more { solve_next(log_in("ann"), id, 20) }
     for id in more { solve_next(hal, id, 20) }
     expect claim_next(hal) == ids[3]
+  })
+}
+
+// Leaves P and a copy of it both easy, with two places to fill, and returns their ids.
+fn desk_with_easy_copies(editor: TestClient) -> (Text, Text) {
+  names = ["ann", "bob", "cy", "dee", "eve", "flo"]
+  for title in ["A", "B", "C"] { _ = upload(editor, title) }
+  for name in names { solve_several(editor, name, 3, 20) }
+  _ = set_to(editor, "ann", places: 2)
+  (p, p2) = (upload(editor, "P"), upload(editor, "P"))
+  testers = names.map(name => log_in(name))
+  held = testers.map(tester => claim_next(tester))
+  expect held.sorted() == [p, p, p, p2, p2, p2]
+  for at, tester in testers { expect answer(tester, held[at], minutes: 5).status() == 200 }
+  (p, p2)
+}
+
+const too_long = "A (20, 0, 6) B (20, 0, 6) C (20, 0, 6)"
+
+test "two easy copies of a grid fill one place, and the later one names the earlier"
+    with scenarios {
+  with_server(() => {
+    editor = log_in_editor()
+    (p, p2) = desk_with_easy_copies(editor)
+    for _ in 0..2 {
+      expect_report(editor, "P (5, 3, 0) P (5, 3, 0)", "", too_long, 1)
+      shown = editor.get("/easy-section")
+      expect shown.json_at("easy.0.copy_of") == "null" and shown.text_at("easy.1.copy_of") == p
+      kill()
+      start([])
+    }
+
+    expect editor.delete("/puzzles/{p}").status() == 204
+    expect_report(editor, "P (5, 3, 0)", "", too_long, 1)
+    shown = editor.get("/easy-section")
+    expect shown.text_at("easy.0.id") == p2 and shown.text_at("easy.0.copy_of") == p
+
+    turned = puzzle_json(mirrored(rows(first_cells(4))), mirrored(rows(solution)))
+    expect editor.post("/puzzles", turned).text_at("copy_of") == p
+    one_more_clue = puzzle_json(rows(first_cells(5)), rows(solution))
+    expect editor.post("/puzzles", one_more_clue).json_at("copy_of") == "null"
+  })
+}
+
+test "testers are still sent to puzzles in doubt while only a copy would fill the section"
+    with scenarios {
+  with_server(() => {
+    editor = log_in_editor()
+    _ = desk_with_easy_copies(editor)
+    (t, u, ann) = (upload(editor, "T"), upload(editor, "U"), log_in("ann"))
+    solve_next(ann, t, 15)
+    solve_next(ann, u, 3)
+    expect claim_next(log_in("bob")) == u
   })
 }
 
