@@ -85,7 +85,9 @@ fn report(state: State, setting: EasySetting) -> Report {
         or not is_shown_within(puzzle, result.minutes))
   }
 
-  claim result.short_by == max(setting.places - result.easy.size, 0)
+  // One grid fills one place, however many of its copies are easy.
+  claim result.short_by
+    == max(setting.places - votes.grid_count(state, result.easy.map(puzzle => puzzle.id)), 0)
 
   // An easy puzzle has three different measured testers who solved it within the limit.
   claim if state.has_own_keys() {

@@ -611,11 +611,18 @@ fn Model.judge(self, state: State, setting: EasySetting) -> Map<Text, (Verdict, 
   judged
 }
 
+// No upload in these runs is turned, so copies have the same clues.
+fn places_left(state: State, judged: Map<Text, (Verdict, Int, Int)>, setting: EasySetting) -> Int {
+  easy =
+    judged.filter_map((id, it) => if it.0 is :easy { state.puzzle(id).grid.clues } else { none })
+  max(setting.places - Set.of(easy).size, 0)
+}
+
 // Returns none where the setting shouldn't affect the choice.
 fn Model.choice_for(self, state: State, tester: Str) -> Text? {
   setting = try state.easy_setting
   judged = @judge(state, setting)
-  if @shared(tester) < 3 or judged.count((_, it) => it.0 is :easy) >= setting.places { return none }
+  if @shared(tester) < 3 or places_left(state, judged, setting) == 0 { return none }
 
   allowed =
     judged.keys().filter(id => not state.assignments.has((tester, state.puzzle(id).fingerprint)))
@@ -737,7 +744,7 @@ test "over any run, the report and each claim agree with the model" (seed: u64) 
     if step % 10 != 9 { continue }
     (shown, judged) = (report(state, setting), Model(state).judge(state, setting))
     expect verdicts(shown) == judged
-    expect shown.short_by == max(setting.places - shown.easy.size, 0)
+    expect shown.short_by == places_left(state, judged, setting)
     if tester != setting.yardstick_id {
       slowed = with_times_multiplied(copy state, tester, 2 + rng.below(9))
       expect verdicts(report(slowed, setting)) == judged

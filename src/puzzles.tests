@@ -3,7 +3,8 @@ import server/scenarios { TestClient, kill, start }
 import ./grid { Cell }
 import ./samples { boxed, boxes, loose_clues, mirrored, rotated, rows, solution }
 import ./scenes {
-  add_puzzle, answer, claim_next, log_in_editor, new_tester, puzzle_json, with_server,
+  add_puzzle, answer, claim_next, log_in_editor, new_tester, puzzle_json, set_easy, tester_id,
+  with_server,
 }
 
 test "the editor gets back what she uploaded, even after a crash" with scenarios {
@@ -295,5 +296,51 @@ test "uploads mark a grid exactly when two of them disagree, however they're lin
         expect shown.json_at("ambiguous") == "false" and shown.json_at("other_solution") == "null"
       }
     }
+  })
+}
+
+// Expects each puzzle in this list of a reply to have the `copy_of` that's given for its id.
+fn expect_copies(reply: scenarios.Reply, list: Str, copy_of: Map<Text, Text>) {
+  for at in 0..reply.int_at("{list}.size") {
+    expect copy_of.get(reply.text_at("{list}.{at}.id"))
+      == some(reply.json_at("{list}.{at}.copy_of"))
+  }
+}
+
+test "wherever the editor sees a puzzle, it names the earliest upload of its grid" (
+  uploads: Uploads,
+) with scenarios {
+  with_server(() => {
+    editor = log_in_editor()
+    ann = new_tester(editor, "ann")
+    pages = uploads.map(sent => sent.page())
+    var ids = List<Text>(), copy_of = Map<Text, Text>()
+    for at, page in pages {
+      reply = editor.post("/puzzles", page.to_json())
+      earliest = pages[..at].find_where(earlier => not page.solutions_over(earlier).is_empty())
+      expected = earliest.map(first => json.quote(ids[first])) else "null"
+      expect reply.json_at("copy_of") == expected
+      ids.push(reply.text_at("id"))
+      copy_of[ids[at]] = expected
+      if uploads[at].is_withdrawn { expect editor.delete("/puzzles/{ids[at]}").status() == 204 }
+    }
+
+    // Ann solves one, if any is left, so that it's ranked.
+    claimed = ann.post("/claims", "")
+    if claimed.status() == 201 {
+      id = claimed.text_at("id")
+      filled = pages[ids.find(id) else panic("not uploaded")].solution
+      sent = json.object().put("answer", filled).put("minutes", 5).finish()
+      expect ann.post("/claims/{id}/answer", sent).body == `{"valid":true}`
+      expect_copies(editor.get("/running-order"), "groups.0.puzzles", copy_of)
+    }
+
+    for id, expected in copy_of {
+      expect editor.get("/puzzles/{id}").json_at("copy_of") == expected
+    }
+
+    expect_copies(editor.get("/puzzles"), "puzzles", copy_of)
+    expect_copies(editor.get("/running-order"), "unranked", copy_of)
+    expect_copies(set_easy(editor, tester_id(editor, "ann"), "10", 1), "in_doubt", copy_of)
   })
 }

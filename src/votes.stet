@@ -138,6 +138,17 @@ pub spec fn is_judged(state: State, id: Str) -> Bool {
     and state.ambiguities.row(puzzle.fingerprint) is none
 }
 
+// How many of these puzzles aren't a copy of one that's listed before them.
+pub spec fn grid_count(state: State, ids: [Text]) -> Int {
+  last = ids.last() else return 0
+  earlier = ids[..ids.size - 1]
+  is_copy = any id in earlier {
+    state.puzzles.row(id)?.fingerprint == state.puzzles.row(last)?.fingerprint
+  }
+
+  grid_count(state, earlier) + if is_copy { 0 } else { 1 }
+}
+
 // They're different testers, with their stored times, and each shares three solved puzzles.
 pub spec fn are_measured(state: State, voters: [Voter]) -> Bool {
   are_on_record(state, voters) and every voter in voters {
