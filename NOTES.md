@@ -29,6 +29,7 @@
     their cells.
 17. If the testers keep a steady pace, one mistyped time never makes a hard puzzle easy.
 18. A puzzle is never called easy while the report shows it over the limit.
+19. One grid never fills two places in the easy section.
 
 ## Other rules
 - There is one desk, and only the editor creates accounts, since someone with two could get a grid
@@ -37,6 +38,7 @@
   search for other solutions itself.
 - A rotated or mirrored copy may be uploaded, and is graded separately. Copies match in both clues
   and regions. If one is found ambiguous, they all are, including any uploaded later.
+- A copy that's in doubt is handed out like any other, even if another copy is already easy.
 - A grid with swapped numbers, an added clue or an added region is a new grid.
 - A symmetrical grid lines up with its copy in several ways, and any that leaves the solutions
   different counts. So the same solution sent twice marks it, unless that's just as symmetrical.

@@ -93,7 +93,7 @@ call $editor /easy-section -X PUT --json '{"tester": "'$yardstick'", "minutes": 
 ```json
 {"tester": "…", "minutes": 10.00, "places": 30, "short_by": 30,
  "easy": [],
- "in_doubt": [{"id": "…", "title": "Warm-up", "for": 0, "against": 0, "minutes": 3.50}],
+ "in_doubt": [{"id": "…", "title": "Warm-up", "copy_of": null, "for": 0, "against": 0, "minutes": 3.50}],
  "not_easy": []}
 ```
 
@@ -117,7 +117,10 @@ A puzzle's *lead* is its votes for, less its votes against.
 So **two testers can never make a puzzle easy.** Copies are judged separately, withdrawn and
 ambiguous puzzles aren't listed, and a verdict can change with each new result or setting.
 
-`short_by` is how many more easy puzzles are needed. A puzzle's `minutes` is its grade at the
+`short_by` is how many more easy puzzles are needed, and the section is short while that's over 0.
+It counts each grid once, however many of its copies are easy.
+
+A puzzle's `minutes` is its grade at the
 yardstick's pace, or null if it isn't in her group or is too large to write. It also rests on
 times that have no vote, so a puzzle with every vote for it is still `in_doubt` if its `minutes` is
 over the limit, or null. Each list has her group's puzzles first, as in the running order, and then
@@ -127,11 +130,15 @@ This release opens an earlier one's data, but an earlier one won't open data tha
 
 ## A grid that's uploaded again
 
-An upload is compared with each earlier upload of its grid, whether that's as it is, rotated or
-mirrored, and withdrawn or not. If the solutions differ once the grids are lined up, it's still
-accepted, but every copy is marked, and the reply has `ambiguous` true. In `other_solution`,
-`puzzle` is then the earliest upload that differs, `answer` is the new solution turned that way up,
-and `tester` is null. A mark that's already there stays as it is.
+A puzzle's `copy_of` is the id of the earliest upload of its grid, whether that's as it is, rotated
+or mirrored, and withdrawn or not. For that earliest upload it's null. It's in an upload's reply,
+the list of puzzles, a puzzle's own page, the running order and the easy section. Testers aren't
+shown it. Copies are accepted, graded, judged and listed separately.
+
+An upload is compared with each earlier upload of its grid. If the solutions differ once the grids
+are lined up, it's still accepted, but every copy is marked, and the reply has `ambiguous` true. In
+`other_solution`, `puzzle` is then the earliest upload that differs, `answer` is the new solution
+turned that way up, and `tester` is null. A mark that's already there stays as it is.
 
 Copies that an earlier release saved with different solutions stay unmarked, until the grid is
 uploaded again or a tester's answer differs from their own copy's. To check one, upload it again.
@@ -223,10 +230,12 @@ means.
   refusal" hold whatever the easy section's setting is.
 - **The easy section.** Each puzzle that's neither withdrawn nor ambiguous is in exactly one list,
   the one that its `for`, `against` and `minutes` call for, so none is easy while it's shown over
-  the limit. `short_by` follows from `easy`. An easy puzzle has stored solves by three different testers who each share three puzzles, and whose times are
-  within the limit once they're converted. Whatever the paces, it has at least three solves, and at
-  least two more solves than failures. That three chains join those testers to the yardstick is only
-  tested. So is that a converted time is her pace, and that every vote is counted.
+  the limit. `short_by` is the places that `easy` leaves unfilled, when puzzles that are taken for
+  copies fill one between them. An easy puzzle has stored solves by three different testers who each
+  share three puzzles, and whose times are within the limit once they're converted. Whatever the
+  paces, it has at least three solves, and at least two more solves than failures. That three chains
+  join those testers to the yardstick is only tested. So is that a converted time is her pace, and
+  that every vote is counted.
 
 The compiler checks that a stored solution can only be read with the editor's credentials, and that
 only an upload or the check of an answer can compare one with a guess.
@@ -254,8 +263,8 @@ only she can dismiss a tester or reset their password is left to the routes, and
 - That a claim that was taken back isn't among the `attempts`, and changes nobody else's next
   puzzle. Also `holding`, and that a dismissal takes the puzzle back, even in a crash or a race.
 - That an upload saves the grid and the solution that were sent.
-- That uploads mark a grid exactly when two of them disagree, and what the mark then shows, against
-  a model.
+- That uploads mark a grid exactly when two of them disagree, what the mark then shows, and each
+  puzzle's `copy_of`, against a model.
 - That over several requests a tester gets the same replies whichever solution the editor gave, and
   whichever other one another tester found, so long as the same grids are marked. How long a reply
   takes isn't compared.

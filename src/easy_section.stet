@@ -51,7 +51,14 @@ data Report {
 
 Report is Json
 
-data Judged { id: Text, title: Text, in_favor: Size, against: Size, minutes: Hundredths? }
+data Judged {
+  id: Text,
+  title: Text,
+  copy_of: Text?,
+  in_favor: Size,
+  against: Size,
+  minutes: Hundredths?,
+}
 
 Judged is Json {
   writes_null = true
@@ -119,7 +126,7 @@ fn report(state: State, setting: EasySetting) -> Report {
     tester: setting.yardstick_id,
     minutes: setting.minutes,
     places: setting.places,
-    short_by: votes.short_by(setting, easy.size),
+    short_by: votes.short_by(state, setting, easy.map(puzzle => puzzle.id)),
     easy,
     in_doubt: with_verdict(puzzles, :in_doubt, setting.minutes),
     not_easy: with_verdict(puzzles, :not_easy, setting.minutes),
@@ -147,9 +154,11 @@ fn in_order(
 
     invariant every puzzle in by_upload { shows_votes(puzzle, counted) }
 
+    stored = state.puzzle(id)
     by_upload.push(Judged {
       id,
-      title: state.puzzle(id).title,
+      title: stored.title,
+      copy_of: state.copy_of(id, stored),
       in_favor: cast.in_favor,
       against: cast.against,
       minutes: paced.minutes.get(id),

@@ -82,7 +82,7 @@ test "puzzles are judged at the yardstick's pace, and the setting outlasts a res
     expect reply.text_at("tester") == tester_id(editor, "bob")
     expect reply.json_at("minutes") == "10.00" and reply.int_at("places") == 3
     expect reply.json_at("easy.0")
-      == `{"id":"` + ids[0] + `","title":"P","for":3,"against":0,"minutes":8.00}`
+      == `{"id":"` + ids[0] + `","title":"P","copy_of":null,"for":3,"against":0,"minutes":8.00}`
 
     kill()
     start([])

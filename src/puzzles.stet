@@ -16,7 +16,9 @@ pub fn add_routes(edit router: http.Router<Text>) {
 }
 
 data Upload is Json { title: Title, clues: Rows, regions: List<Region>, solution: Rows }
-data Summary is Json { id: Text, title: Text, ambiguous: Bool, withdrawn: Bool }
+
+data Summary { id: Text, title: Text, copy_of: Text?, ambiguous: Bool, withdrawn: Bool }
+Summary is Json { writes_null = true }
 
 fn upload(editor: Editor, request: Request, new: Upload) -> Response {
   new_grid = Grid(new.clues, new.regions) catch flaw {
@@ -74,6 +76,7 @@ fn summary(state: State, id: Str, puzzle: Puzzle) -> Summary {
   Summary {
     id,
     title: puzzle.title,
+    copy_of: state.copy_of(id, puzzle),
     ambiguous: state.is_ambiguous(puzzle),
     withdrawn: puzzle.is_withdrawn,
   }
@@ -116,6 +119,7 @@ OtherSolution is Json { writes_null = true }
 data Details {
   id: Text,
   title: Text,
+  copy_of: Text?,
   ambiguous: Bool,
   withdrawn: Bool,
   clues: Rows,
@@ -133,6 +137,7 @@ fn show(editor: Editor, request: Request, id: Str) -> Details {
     Details {
       id,
       title: puzzle.title,
+      copy_of: state.copy_of(id, puzzle),
       ambiguous: state.is_ambiguous(puzzle),
       withdrawn: puzzle.is_withdrawn,
       clues: puzzle.grid.clues,

@@ -25,6 +25,7 @@ data RankedGroup { puzzles: List<Ranked>, testers: List<Pace> }
 pub data Ranked {
   id: Text,
   title: Text,
+  copy_of: Text?,
   difficulty: Score = 0,  // `minutes` before it's rounded, which isn't sent
   minutes: Hundredths?,
   solves: Int,
@@ -40,7 +41,9 @@ Ranked is Json {
 data Pace { name: Text, slowness: Hundredths?, solves: Int }
 Pace is Json { writes_null = true }
 
-data Unranked { id: Text, title: Text, reason: Reason }
+data Unranked { id: Text, title: Text, copy_of: Text?, reason: Reason }
+Unranked is Json { writes_null = true }
+
 type Reason = ambiguous | not_yet_solved
 
 fn propose(state: State) -> RunningOrder {
@@ -167,7 +170,7 @@ fn list_unranked(state: State, so_far: Results) -> List<Unranked> {
     (id, puzzle) = (row.key(), row.value())
     if puzzle.is_withdrawn or so_far.tally(id).solves > 0 { continue }
     reason: Reason = if state.is_ambiguous(puzzle) { :ambiguous } else { :not_yet_solved }
-    unranked.push(Unranked { id, title: puzzle.title, reason })
+    unranked.push(Unranked { id, title: puzzle.title, copy_of: state.copy_of(id, puzzle), reason })
   }
 
   unranked
@@ -217,10 +220,11 @@ fn describe(state: State, so_far: Results, id: Str, difficulty: Score) -> Ranked
   claim result.id == id and shows_tally(result, so_far)
   claim result.minutes == grading.amount_of(result.difficulty)
 
-  tally = so_far.tally(id)
+  (puzzle, tally) = (state.puzzle(id), so_far.tally(id))
   Ranked {
     id,
-    title: state.puzzle(id).title,
+    title: puzzle.title,
+    copy_of: state.copy_of(id, puzzle),
     difficulty,
     minutes: grading.amount_of(difficulty),
     solves: tally.solves,

@@ -13,7 +13,8 @@ fn orders(state: State) -> List<Text> {
 test "testers who share no puzzle get separate orders, the longest first" {
   state = state_after([("ann", "a", :solved(5)), ("bo", "b", :solved(9)), ("bo", "c", :solved(7))])
   expect orders(state) == ["cb", "a"]
-  expect propose(state).unranked == [Unranked { id: "d", title: "d", reason: :not_yet_solved }]
+  expect propose(state).unranked
+    == [Unranked { id: "d", title: "d", copy_of: none, reason: :not_yet_solved }]
 }
 
 test "only a solve links two testers" {
@@ -32,7 +33,8 @@ test "an ambiguous puzzle isn't ranked, and links nobody" {
   state.solutions.put("a", access.for_editor_only(rows(solution)))
   expect desk.take_answer(edit state, "bo", "a", rows(other_solution), 4)
   expect orders(state).sorted() == ["b", "c"]
-  expect propose(state).unranked[0] == Unranked { id: "a", title: "a", reason: :ambiguous }
+  expect propose(state).unranked[0]
+    == Unranked { id: "a", title: "a", copy_of: none, reason: :ambiguous }
 }
 
 test "a withdrawn puzzle isn't listed, but still links its testers" {
@@ -196,7 +198,7 @@ test "a slow tester's puzzle is still found to be the gentlest" with scenarios {
     expect order.json_at("groups.0.puzzles.0")
       == `{"id":"`
         + ids[3]
-        + `","title":"A puzzle","minutes":6.00,"solves":1,"failures":0,`
+        + `","title":"A puzzle","copy_of":null,"minutes":6.00,"solves":1,"failures":0,`
         + `"mostly_unsolved":false}`
     expect order.json_at("groups.0.testers")
       == `[{"name":"ann","slowness":0.50,"solves":3},{"name":"bo","slowness":2.00,"solves":4}]`

@@ -87,6 +87,13 @@ pub fn State.solution_of(self, puzzle_id: Str) -> Private<Rows> {
 
 pub fn State.is_ambiguous(self, puzzle: Puzzle) -> Bool { @ambiguities.has(puzzle.fingerprint) }
 
+// The id of the earliest upload of this stored puzzle's grid, or none if that's the puzzle itself.
+pub fn State.copy_of(self, id: Str, puzzle: Puzzle) -> Text? {
+  [earliest] = @puzzles.all_with_key(it => it.fingerprint, puzzle.fingerprint).limit(1).keys()
+    else panic("a puzzle is listed under its own fingerprint")
+  if earliest == id { none } else { earliest }
+}
+
 fn State.has_new_copy(self, before: State, fingerprint: Fingerprint) -> Bool {
   not @puzzles.all_changes(before.puzzles, (_, was, now) => {
     was is not none or now?.fingerprint != fingerprint

@@ -5,6 +5,7 @@ import ./choosing { wanted_shared_puzzles }
 import ./grading { Conversion, Hundredths, Paced }
 import ./results { has_solved, Results, solve_count }
 import ./state { EasySetting, Minutes, State }
+import ./symmetry { Fingerprint }
 import ./three_chains
 
 pub data Votes { in_favor: Size, against: Size }
@@ -58,30 +59,41 @@ pub fn count(
   counted
 }
 
-// How many more easy puzzles the editor needs.
-pub fn short_by(setting: EasySetting, easy_count: Size) -> Int {
-  max(setting.places - easy_count, 0)
+// How many more easy puzzles the editor needs. The book can only print a grid once.
+pub fn short_by(state: State, setting: EasySetting, easy_ids: [Text]) -> Int {
+  claim result == max(setting.places - grid_count(state, easy_ids), 0)
+
+  var grids = Set<Fingerprint>()
+  for at, id in easy_ids {
+    invariant grids.size == grid_count(state, easy_ids[..at])
+    invariant every grid: Fingerprint {
+      grids.has(grid) == any done in easy_ids[..at] { state.puzzles.row(done)?.fingerprint == grid }
+    }
+
+    grids.add(state.puzzle(id).fingerprint)
+  }
+
+  max(setting.places - grids.size, 0)
 }
 
 // The lead of each puzzle that's in doubt, by id, for as long as more easy ones are needed.
 pub fn leads_in_doubt(state: State, so_far: Results, groups: [Group]) -> Map<Text, Int> {
-  var leads = Map<Text, Int>()
-  setting = state.easy_setting else return leads
+  setting = state.easy_setting else return Map()
 
   // The paces take a while to fit, and decide nothing until she's measured.
   is_measured = so_far.shared_puzzles(setting.yardstick_id) >= wanted_shared_puzzles
   paced = if is_measured { at_her_pace(groups, setting.yardstick_id) } else { Paced {} }
   counted = count(state, so_far, groups, paced, setting)
-  easy_count =
-    counted.count((id, votes) => votes.verdict(paced.minutes.get(id), setting.minutes) is :easy)
-  if short_by(setting, easy_count) == 0 { return leads }
+  var leads = Map<Text, Int>(), easy_ids = List<Text>()
   for id, votes in counted {
-    if votes.verdict(paced.minutes.get(id), setting.minutes) is :in_doubt {
-      leads[id] = votes.lead()
+    match votes.verdict(paced.minutes.get(id), setting.minutes) {
+      :easy => easy_ids.push(id)
+      :in_doubt => leads[id] = votes.lead()
+      :not_easy => {}
     }
   }
 
-  leads
+  if short_by(state, setting, easy_ids) > 0 { leads } else { Map() }
 }
 
 // A measured tester, and how to put their times at the yardstick's pace.
