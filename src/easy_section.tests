@@ -388,6 +388,31 @@ test "testers are still sent to puzzles in doubt while only a copy would fill th
   })
 }
 
+test "puzzles with the same grade are in order of upload, and a slightly gentler one is first"
+    with scenarios {
+  (bob_on_r, titles_in_order) = each(("16", "PQR"), ("15.99", "PRQ"))
+  with_server(() => {
+    editor = log_in_editor()
+    (ann, bob, p) = (new_tester(editor, "ann"), new_tester(editor, "bob"), upload(editor, "P"))
+    solve_next(ann, p, 5)
+    solve_next(bob, p, 10)
+    (q, r) = (upload(editor, "Q"), upload(editor, "R"))
+    expect claim_next(ann) == q and claim_next(bob) == r
+    expect answer(ann, q, minutes: 8).status() == 200
+    sent = "\{\"answer\":{json.encode(rows(solution))},\"minutes\":{bob_on_r}}"
+    expect bob.post("/claims/{r}/answer", sent).status() == 200
+
+    (order, shown) = (editor.get("/running-order"), set_to(editor, "ann"))
+    for at, title in titles_in_order.char_list() {
+      expect order.text_at("groups.0.puzzles.{at}.title") == "{title}"
+      expect order.json_at("groups.0.puzzles.{at}.minutes")
+        == if at == 0 { "7.07" } else { "11.31" }
+      expect shown.text_at("in_doubt.{at}.title") == "{title}"
+      expect shown.json_at("in_doubt.{at}.minutes") == if at == 0 { "5.00" } else { "8.00" }
+    }
+  })
+}
+
 test "her group's puzzles come first, as in the running order, and then the rest by upload" {
   state = state_after(
     [
