@@ -1,10 +1,11 @@
+import random
 import server/scenarios { kill, start }
 import ./desk
 import ./desk
 import ./histories { Fate, meet_fate, state_after }
 import ./samples { first_cells, other_solution, rows, solution }
 import ./scenes { add_puzzle, answer, claim_next, log_in_editor, new_tester, with_server }
-import ./state { Outcome }
+import ./state { Minutes, Outcome }
 
 fn orders(state: State) -> List<Text> {
   propose(state).groups.map(group => group.puzzles.map(puzzle => puzzle.id).join(""))
@@ -95,6 +96,27 @@ test "puzzles that tie stay in order of upload" {
     ("ann", "a", :solved(5)),
     ("ann", "b", :solved(5)),
   ])) == ["abc"]
+}
+
+// The true times come from a few values, so that many tie. Each tester has the puzzle with their
+// own number and the next, and perhaps others.
+test "with steady testers, the order is by true time and then by upload" (seed: u64) {
+  var rng = random.new(seed)
+  ids: List<Str> = ["a", "b", "c", "d", "e", "f", "g", "h", "i", "j", "k", "l"]
+  few = List.filled_by(3, _ => 1 + rng.below(100_000))
+  truth = ids.map(_ => few[rng.below(3)])
+  var attempts = List<(Str, Str, Outcome)>()
+  for tester, name in ids[1..] {
+    slowness = 1 + rng.below(100)
+    for at, id in ids {
+      if 0 <= at - tester <= 1 or rng.below(12) == 0 {
+        attempts.push((name, id, :solved(Minutes.units(truth[at] * slowness))))
+      }
+    }
+  }
+
+  by_truth = List.filled_by(ids.size, at => (truth[at], ids[at])).sorted()
+  expect orders(state_after(attempts, ids)) == [by_truth.map(((_, id)) => id).join("")]
 }
 
 type Few = Int where 0 <= it < 4
