@@ -11,8 +11,8 @@
 5. Puzzles are ranked together only when a chain of shared testers connects them.
 6. A puzzle doesn't look easy just because a fast tester got it, or hard because a slow one did.
 7. A result that the desk has accepted is never lost, changed or counted twice.
-8. Each order runs from gentle to hard, and every puzzle that isn't withdrawn is in the running
-   order exactly once, ranked or unranked.
+8. Each order runs from gentle to hard, with equal grades in order of upload, and every puzzle that
+   isn't withdrawn is in the running order exactly once, ranked or unranked.
 9. A puzzle that at least two testers failed, and no more solved than failed, never comes before a
    puzzle of its group that nobody failed.
 10. Once an editor has been replaced, nothing can be read or changed with her token or password.
@@ -63,7 +63,7 @@
   and link its testers, and so do a dismissed tester's. Neither step can be undone.
 - A tester who holds a puzzle when it's withdrawn or found ambiguous may still return it, until
   it's taken back.
-- Groups are listed largest first, and puzzles with exactly the same grade in order of upload.
+- Groups are listed largest first.
 - The editor says where "easy" ends, by the easy section's setting, and the desk judges each puzzle.
 - At the yardstick's pace, a time that's halfway between two hundredths is rounded up, and one
   that's too large to write is a vote against.

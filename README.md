@@ -182,6 +182,11 @@ how many times as long they take. Minutes in different groups can't be compared.
 too. To outvote one odd time, two more chains have to lead separately from that tester to that
 puzzle, so the puzzle needs at least three solves, and the tester three shared puzzles.
 
+Puzzles with the same grade are in order of upload. Grades are worked out to a few billionths, so
+**those that differ by less than one part in two million may count as the same,** even if their
+`minutes` round differently. Where a run of close grades spans more than that, it's parted at its
+widest gaps, so equal ones stay together unless about a hundred others crowd within that limit.
+
 ## What's proved, and what's tested
 
 The proofs cover the functions that decide, and the rules for what any route may save. **The code
@@ -215,7 +220,8 @@ means.
   and isn't ambiguous, and otherwise unranked. A ranked puzzle's `solves` and `failures` count each
   stored result once. It's `mostly_unsolved` exactly when at least two testers failed it, and no
   more solved it than failed. Those come last in their group, so never before a puzzle that nobody
-  failed. Apart from that, a group runs from its gentlest grade to its hardest. The function that
+  failed. Apart from that, a group runs from its gentlest grade to its hardest, except that a puzzle
+  may precede a later upload that's gentler by less than one part in two million. The function that
   takes a median is proved, but that the grades are right is only tested.
 - **Solutions.** When a tester looks at their puzzle, answers or gives up, the reply doesn't depend
   on any stored solution, whether the editor's or one that a tester found. That's proved of one
@@ -253,8 +259,9 @@ only she can dismiss a tester or reset their password is left to the routes, and
   puzzle against another, and a noisy book comes out close to its true order. No other grades fit
   the times better, and one odd time moves no puzzle where three chains connect everything.
 - That testers who solve everything they're given end in one group, even if the book has copies.
-- The rest of the running order: that a harder grade never shows as fewer minutes, ties, the order
-  of the groups, their lists of testers, the titles, and why a puzzle is unranked.
+- The rest of the running order: that a harder grade never shows as fewer minutes, that equal grades
+  count as the same, the order of the groups, their lists of testers, the titles, and why a puzzle
+  is unranked.
 - Who is measured, against a model, and that among steady testers no one mistyped time makes a hard
   puzzle easy.
 - That multiplying one tester's times moves no time or grade at another's pace, even by a hundredth,

@@ -9,6 +9,7 @@ import ./chains { Group, Solver }
 import ./grading { Grades, Hundredths, Score }
 import ./results { failure_count, has_solved, Results, solve_count }
 import ./state { database, State }
+import ./ties
 
 pub fn add_routes(edit router: http.Router<Text>) {
   router.read("GET /running-order", (_: Editor, request: Request) => {
@@ -238,7 +239,11 @@ fn describe(state: State, so_far: Results, id: Str, difficulty: Score) -> Ranked
 fn in_order(puzzles: [Ranked]) -> List<Ranked> {
   claim is_permutation(result, puzzles) and runs_from_gentle_to_hard(result)
 
-  puzzles.sorted_by(puzzle => (puzzle.mostly_unsolved, puzzle.difficulty, puzzle.id[..]))
+  lowest = ties.lowest_of_each(puzzles.map(puzzle => puzzle.difficulty))
+  puzzles.sorted_by(puzzle => {
+    grade = lowest.get(puzzle.difficulty) else panic("every score has a lowest")
+    (puzzle.mostly_unsolved, grade, puzzle.id[..])
+  })
 }
 
 // ## Terms for the claims
@@ -276,16 +281,17 @@ spec fn is_on_one_side(group: RankedGroup, side: Set<Text>) -> Bool {
   }
 }
 
-// No puzzle comes before a gentler one.
+// No puzzle comes before a gentler one, unless it was uploaded first and their grades differ by
+// less than one part in two million.
 spec fn runs_from_gentle_to_hard(puzzles: [Ranked]) -> Bool {
   every later in 0..puzzles.size {
-    every earlier in 0..later { not is_harder(puzzles[earlier], puzzles[later]) }
+    every earlier in 0..later { not belongs_after(puzzles[earlier], puzzles[later]) }
   }
 }
 
-spec fn is_harder(a: Ranked, b: Ranked) -> Bool {
+spec fn belongs_after(a: Ranked, b: Ranked) -> Bool {
   if a.mostly_unsolved == b.mostly_unsolved {
-    a.difficulty > b.difficulty
+    a.difficulty >= b.difficulty + 500 or (a.difficulty >= b.difficulty and a.id > b.id)
   } else {
     a.mostly_unsolved
   }

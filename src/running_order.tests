@@ -143,9 +143,13 @@ test "the reply's minutes, titles, testers and reasons agree with the attempts" 
   expect order.groups.map(group => -group.puzzles.size).is_sorted()
   for group in order.groups {
     expect not group.puzzles.is_empty() and group.puzzles.all(puzzle => puzzle.title == puzzle.id)
-    expect group.puzzles
-      .map(puzzle => (puzzle.mostly_unsolved, puzzle.minutes else panic("too large")))
-      .is_sorted()
+    shown =
+      group.puzzles.map(puzzle => (puzzle.mostly_unsolved, puzzle.minutes else panic("too large")))
+    for at in 1..shown.size {
+      (a, b) = (group.puzzles[at - 1], group.puzzles[at])
+      expect shown[at - 1] <= shown[at]
+        or ((a.difficulty - b.difficulty).abs() < 500 and a.id < b.id)
+    }
 
     linked = linked_testers(solves, group.puzzles[0].id)
     expect group.testers.map(pace => pace.name) == linked.sorted()
