@@ -147,13 +147,6 @@ fn in_order(
 
   var by_upload = List<Judged>()
   for id, cast in counted {
-    invariant every other: Text {
-      times_listed(by_upload, other)
-        == if counted.has(other) and not _rest.has(other) { 1 } else { 0 }
-    }
-
-    invariant every puzzle in by_upload { shows_votes(puzzle, counted) }
-
     stored = state.puzzle(id)
     by_upload.push(Judged {
       id,

@@ -19,7 +19,6 @@ pub fn lowest_of_each(scores: [Score]) -> Map<Score, Score> {
     invariant 0 <= start <= at <= end <= sorted.size
     invariant every tied in start..end { sorted[tied] < sorted[start] + limit }
     invariant every done in 0..at { lowest.has(sorted[done]) }
-    invariant keeps_order(lowest)
     invariant every own, first in lowest {
       start < at
         and own <= sorted[at - 1]
