@@ -137,7 +137,9 @@ def solve_the_largest(editor, rng):
         assert call(editor, "GET", f"/puzzles/{id}")["attempts"] == []
 
     tester = add_tester(editor, "last")
-    assert call(tester, "POST", "/claims")["id"] == id
+    sheet = call(tester, "POST", "/claims")
+    assert sheet["id"] == id
+    assert sheet["regions"] == sorted(sorted(map(list, cells)) for cells in puzzle["regions"])
     sent = {"answer": puzzle["solution"], "minutes": 100000}
     assert call(tester, "POST", f"/claims/{id}/answer", sent) == {"valid": True}
     assert len(call(editor, "GET", f"/puzzles/{id}")["regions"]) == 100
@@ -149,6 +151,7 @@ def upload_the_largest_two_ways(editor, rng):
     puzzle["clues"] = [[0] * 25] * 25
     copies = [call(editor, "POST", "/puzzles", puzzle) for _ in range(50)]
     assert not any(copy["ambiguous"] for copy in copies)
+    assert [copy["copy_of"] for copy in copies] == [None] + [copies[0]["id"]] * 49
 
     other = [[26 - n for n in row] for row in puzzle["solution"]]
     mirrored = {
