@@ -15,7 +15,7 @@ pub fn joined_to(group: Group, yardstick: Size) -> Set<Text> {
   var web = Web(group), joined = Set<Text>()
   web.status[yardstick] = :joined
   for at, solver in group.solvers {
-    if web.status[at] is :unknown { web.settle(at) }
+    if web.status[at] is :unknown and solver.times.size >= wanted_chains { web.settle(at) }
     if web.status[at] is :joined { joined.add(solver.id) }
   }
 
