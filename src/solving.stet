@@ -67,7 +67,13 @@ fn in_reading_order(regions: [Region]) -> List<Region> {
 fn with_sorted_regions(take reply: Response) -> Response {
   saved = json.try_decode<Sheet>(reply.bytes()?.utf8() else return reply) else return reply
   regions = in_reading_order(saved.regions)
-  if regions == saved.regions { reply } else { Created(Sheet { ..saved, regions }).respond() }
+  if regions == saved.regions { return reply }
+  var sorted = Created(Sheet { ..saved, regions }).respond()
+  if reply.get_header("x-already-done") is some(value) {
+    sorted.set_header("x-already-done", value)
+  }
+
+  sorted
 }
 
 fn current_sheet(state: State, user_id: Str) -> Sheet {

@@ -51,7 +51,8 @@ test "a tester gets the regions sorted, and the editor gets them as she listed t
 test "a claim's reply that an earlier release saved is sorted when it's repeated" {
   sorted = Sheet { id: "a", clues: rows(loose_clues), regions: boxes() }
   saved = Sheet { ..sorted, regions: boxes().reversed().map(box => box.reversed()) }
-  reply = with_sorted_regions(Created(each(saved, sorted)).respond())
+  reply = with_sorted_regions(Created(each(saved, sorted)).respond().header("x-already-done", "1"))
+  expect reply.get_header("x-already-done") == some("1")
   expect reply.status == 201 and reply.bytes()?.utf8() == some(json.encode(sorted))
 }
 
