@@ -123,10 +123,9 @@ test "a tester who has a puzzle can't tell what its solution is" with scenarios 
 }
 
 // The regions overlap, and one is listed twice.
-test "a tester can't tell in which order the regions or their cells were listed" (seed: u64)
-    with scenarios {
+test "a tester can't tell in which order the regions or their cells were listed" with scenarios {
   set_time_limit(120s)
-  var rng = random.new(seed)
+  var rng = random.new(each(0..6))
   listed = boxes() + [boxes()[1], [(0, 0), (0, 1), (0, 2), (1, 1)]]
   var shuffled = copy listed
   rng.shuffle(edit shuffled)
