@@ -93,7 +93,8 @@ call $editor /easy-section -X PUT --json '{"tester": "'$yardstick'", "minutes": 
 ```json
 {"tester": "…", "minutes": 10.00, "places": 30, "short_by": 30,
  "easy": [],
- "in_doubt": [{"id": "…", "title": "Warm-up", "copy_of": null, "for": 0, "against": 0, "minutes": 3.50}],
+ "in_doubt": [{"id": "…", "title": "Warm-up", "copy_of": null,
+               "for": 0, "against": 0, "minutes": 3.50}],
  "not_easy": []}
 ```
 
@@ -120,11 +121,10 @@ ambiguous puzzles aren't listed, and a verdict can change with each new result o
 `short_by` is how many more easy puzzles are needed, and the section is short while that's over 0.
 It counts each grid once, however many of its copies are easy.
 
-A puzzle's `minutes` is its grade at the
-yardstick's pace, or null if it isn't in her group or is too large to write. It also rests on
-times that have no vote, so a puzzle with every vote for it is still `in_doubt` if its `minutes` is
-over the limit, or null. Each list has her group's puzzles first, as in the running order, and then
-the rest in order of upload.
+A puzzle's `minutes` is its grade at the yardstick's pace, or null if it isn't in her group or is
+too large to write. It also rests on times that have no vote, so a puzzle with every vote for it is
+still `in_doubt` if its `minutes` is over the limit, or null. Each list has her group's puzzles
+first, as in the running order, and then the rest in order of upload.
 
 This release opens an earlier one's data, but an earlier one won't open data that has a setting.
 
