@@ -5,42 +5,22 @@ import ./desk
 import ./histories { meet_fate, state_after }
 import ./samples { boxed, first_cells, mirrored, other_solution, rows, solution }
 import ./scenes {
-  answer, claim_next, log_in, log_in_editor, new_tester, puzzle_json, set_easy, take_from,
-  tester_id, with_server,
+  add_lettered, answer, claim_next, log_in, log_in_editor, new_tester, puzzle_json, set_easy,
+  solve_next, take_from, tester_id, with_server,
 }
 import ./state { Assignment, Outcome, Puzzle, Tester }
 
-// Each title is a letter, and has a grid of its own. `other_solution` solves T too.
-const titles = "TABCPQRSUV"
+// Ann's times for P, Q, R and S.
+const ann_minutes: [Hundredths] = [4, 5, 6, 10]
 
-fn upload(editor: TestClient, title: Str) -> Text {
-  clues = first_cells(titles.find_bytes(title) else panic("no such title"))
-  editor.post("/puzzles", puzzle_json(rows(clues), rows(solution), title)).text_at("id")
-}
-
-const ann_minutes = [4, 5, 6, 10]
-
-// A new tester solves P, Q, R and S at a multiple of Ann's times, unless `fail_p` returns P.
-fn solve_all(
-  editor: TestClient,
-  ids: [Text],
-  name: Str,
-  slowness: Int,
-  fail_p: fn(TestClient) -> Bool,
-) {
-  tester = new_tester(editor, name)
-  for _ in ids {
-    id = claim_next(tester)
-    at = ids.find(id) else panic("not uploaded")
-    if at == 0 and fail_p(tester) { continue }
-    expect answer(tester, id, minutes: ann_minutes[at] * slowness).status() == 200
-  }
-}
-
-// Returns the ids of P, Q, R and S.
+// Ann solves P, Q, R and S, and then Bob takes twice as long and Cy three times. Returns their ids.
 fn usual_desk(editor: TestClient, names: [Str] = ["ann", "bob", "cy"]) -> List<Text> {
-  ids = ["P", "Q", "R", "S"].map(title => upload(editor, title))
-  for at, name in names { solve_all(editor, ids, name, at + 1, _ => false) }
+  ids = ["P", "Q", "R", "S"].map(letter => add_lettered(editor, letter))
+  for place, name in names {
+    tester = new_tester(editor, name)
+    for at, id in ids { solve_next(tester, id, ann_minutes[at] * (place + 1)) }
+  }
+
   ids
 }
 
@@ -116,19 +96,14 @@ test "an easy puzzle survives one failure, and a second puts it in doubt" with s
     editor = log_in_editor()
     ids = usual_desk(editor)
     _ = set_to(editor)
-    solve_all(
-      editor,
-      ids,
-      "dee",
-      1,
-      dee => dee.post("/claims/{ids[0]}/give-up", "").status() == 204,
-    )
+    dee = new_tester(editor, "dee")
+    expect dee.post("/claims/{claim_next(dee)}/give-up", "").status() == 204
+    for at in 1..4 { solve_next(dee, ids[at], ann_minutes[at]) }
     expect_report(editor, "P (8, 3, 1) Q (10, 4, 0)", "", "R (12, 0, 4) S (20, 0, 4)", 1)
 
-    solve_all(editor, ids, "eve", 1, eve => {
-      answer(eve, ids[0], "1111 2222 3333 4444").body == `{"valid":false}`
-    })
-
+    eve = new_tester(editor, "eve")
+    expect answer(eve, claim_next(eve), "1111 2222 3333 4444").body == `{"valid":false}`
+    for at in 1..4 { solve_next(eve, ids[at], ann_minutes[at]) }
     expect_report(editor, "Q (10, 5, 0)", "P (8, 3, 2)", "R (12, 0, 5) S (20, 0, 5)", 2)
   })
 }
@@ -155,7 +130,7 @@ test "a puzzle outside her group has no minutes, and an ambiguous one is in no l
     ids = usual_desk(editor)
     _ = set_to(editor)
     for id in ids { expect editor.delete("/puzzles/{id}").status() == 204 }
-    (t, _) = (upload(editor, "T"), upload(editor, "U"))
+    (t, _) = (add_lettered(editor, "T"), add_lettered(editor, "U"))
     (ann, dee) = (log_in("ann"), new_tester(editor, "dee"))
     expect claim_next(dee) == t
     _ = answer(dee, t, minutes: 1)
@@ -167,19 +142,14 @@ test "a puzzle outside her group has no minutes, and an ambiguous one is in no l
   })
 }
 
-fn solve_next(tester: TestClient, expected_id: Str, minutes: Int) {
-  expect claim_next(tester) == expected_id
-  expect answer(tester, expected_id, minutes: minutes).status() == 200
-}
-
 // Leaves T, U and V in doubt with one solve each, and returns the ids of T and U.
 fn desk_with_doubts(editor: TestClient) -> (Text, Text) {
   _ = usual_desk(editor)
   _ = set_to(editor)
-  (t, u, ann) = (upload(editor, "T"), upload(editor, "U"), log_in("ann"))
+  (t, u, ann) = (add_lettered(editor, "T"), add_lettered(editor, "U"), log_in("ann"))
   solve_next(ann, t, 15)
   solve_next(ann, u, 3)
-  solve_next(log_in("bob"), upload(editor, "V"), 40)
+  solve_next(log_in("bob"), add_lettered(editor, "V"), 40)
   expect listed(editor.get("/easy-section"), "in_doubt") == "U (6, 1, 0) T (30, 0, 1) V (40, 0, 1)"
   (t, u)
 }
@@ -224,7 +194,7 @@ test "a puzzle in doubt that's taken back has no new vote, and isn't held" with 
     editor = log_in_editor()
     _ = usual_desk(editor)
     _ = set_to(editor)
-    (t, u, ann) = (upload(editor, "T"), upload(editor, "U"), log_in("ann"))
+    (t, u, ann) = (add_lettered(editor, "T"), add_lettered(editor, "U"), log_in("ann"))
     solve_next(ann, t, 3)
     solve_next(ann, u, 15)
     (before, order) = (editor.get("/easy-section"), editor.get("/running-order"))
@@ -269,22 +239,22 @@ test "only the editor has the setting, and a bad one changes nothing" with scena
   })
 }
 
-// A new tester solves this many puzzles, each in the same time.
-fn solve_several(editor: TestClient, name: Str, count: Int, minutes: Int) {
-  tester = new_tester(editor, name)
-  for _ in 0..count {
-    expect answer(tester, claim_next(tester), minutes: minutes).status() == 200
-  }
-}
-
 test "a mistyped time makes nothing easy, and it takes three chains to outvote it" with scenarios {
   with_server(() => {
     editor = log_in_editor()
-    first_ids = ["A", "B", "C"].map(title => upload(editor, title))
-    for name in ["ann", "bob"] { solve_several(editor, name, 3, 10) }
+    first_ids = ["A", "B", "C"].map(letter => add_lettered(editor, letter))
+    for name in ["ann", "bob"] {
+      tester = new_tester(editor, name)
+      for id in first_ids { solve_next(tester, id, 10) }
+    }
+
     for id in first_ids { expect editor.delete("/puzzles/{id}").status() == 204 }
-    ids = ["P", "Q", "R", "S"].map(title => upload(editor, title))
-    for name in ["cy", "dee", "eve"] { solve_several(editor, name, 4, 40) }
+    ids = ["P", "Q", "R", "S"].map(letter => add_lettered(editor, letter))
+    for name in ["cy", "dee", "eve"] {
+      tester = new_tester(editor, name)
+      for id in ids { solve_next(tester, id, 40) }
+    }
+
     _ = set_to(editor, "ann", places: 4)
 
     ann = log_in("ann")
@@ -303,7 +273,7 @@ test "a mistyped time makes nothing easy, and it takes three chains to outvote i
 test "a puzzle that's shown over the limit is in doubt, whatever its votes for" with scenarios {
   with_server(() => {
     editor = log_in_editor()
-    ids = ["A", "B", "C", "P"].map(title => upload(editor, title))
+    ids = ["A", "B", "C", "P"].map(letter => add_lettered(editor, letter))
     for name in ["ann", "bob", "cy"] {
       tester = new_tester(editor, name)
       for id in ids {
@@ -328,7 +298,7 @@ test "a puzzle that's shown over the limit is in doubt, whatever its votes for" 
     // While it's in doubt it goes out ahead of A, which has been handed out as often.
     _ = set_to(editor, "ann", "23.23", 2)
     hal = new_tester(editor, "hal")
-    more = ["Q", "R", "S"].map(title => upload(editor, title))
+    more = ["Q", "R", "S"].map(letter => add_lettered(editor, letter))
     for id in more { solve_next(log_in("ann"), id, 20) }
     for id in more { solve_next(hal, id, 20) }
     expect claim_next(hal) == ids[3]
@@ -338,10 +308,14 @@ test "a puzzle that's shown over the limit is in doubt, whatever its votes for" 
 // Leaves P and a copy of it both easy, with two places to fill, and returns their ids.
 fn desk_with_easy_copies(editor: TestClient) -> (Text, Text) {
   names = ["ann", "bob", "cy", "dee", "eve", "flo"]
-  for title in ["A", "B", "C"] { _ = upload(editor, title) }
-  for name in names { solve_several(editor, name, 3, 20) }
+  ids = ["A", "B", "C"].map(letter => add_lettered(editor, letter))
+  for name in names {
+    tester = new_tester(editor, name)
+    for id in ids { solve_next(tester, id, 20) }
+  }
+
   _ = set_to(editor, "ann", places: 2)
-  (p, p2) = (upload(editor, "P"), upload(editor, "P"))
+  (p, p2) = (add_lettered(editor, "P"), add_lettered(editor, "P"))
   testers = names.map(name => log_in(name))
   held = testers.map(tester => claim_next(tester))
   expect held.sorted() == [p, p, p, p2, p2, p2]
@@ -381,7 +355,7 @@ test "testers are still sent to puzzles in doubt while only a copy would fill th
   with_server(() => {
     editor = log_in_editor()
     _ = desk_with_easy_copies(editor)
-    (t, u, ann) = (upload(editor, "T"), upload(editor, "U"), log_in("ann"))
+    (t, u, ann) = (add_lettered(editor, "T"), add_lettered(editor, "U"), log_in("ann"))
     solve_next(ann, t, 15)
     solve_next(ann, u, 3)
     expect claim_next(log_in("bob")) == u
@@ -390,17 +364,17 @@ test "testers are still sent to puzzles in doubt while only a copy would fill th
 
 test "puzzles with the same grade are in order of upload, and a slightly gentler one is first"
     with scenarios {
-  (bob_on_r, titles_in_order) = each(("16", "PQR"), ("15.99", "PRQ"))
+  (bob_on_r, titles_in_order): (Hundredths, Str) = each((16, "PQR"), (15.99, "PRQ"))
   with_server(() => {
     editor = log_in_editor()
-    (ann, bob, p) = (new_tester(editor, "ann"), new_tester(editor, "bob"), upload(editor, "P"))
+    (ann, bob, p) =
+      (new_tester(editor, "ann"), new_tester(editor, "bob"), add_lettered(editor, "P"))
     solve_next(ann, p, 5)
     solve_next(bob, p, 10)
-    (q, r) = (upload(editor, "Q"), upload(editor, "R"))
+    (q, r) = (add_lettered(editor, "Q"), add_lettered(editor, "R"))
     expect claim_next(ann) == q and claim_next(bob) == r
     expect answer(ann, q, minutes: 8).status() == 200
-    sent = "\{\"answer\":{json.encode(rows(solution))},\"minutes\":{bob_on_r}}"
-    expect bob.post("/claims/{r}/answer", sent).status() == 200
+    expect answer(bob, r, minutes: bob_on_r).status() == 200
 
     (order, shown) = (editor.get("/running-order"), set_to(editor, "ann"))
     for at, title in titles_in_order.char_list() {

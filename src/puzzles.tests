@@ -1,10 +1,10 @@
 import tasks
 import server/scenarios { TestClient, kill, start }
 import ./grid { Cell }
-import ./samples { boxed, boxes, loose_clues, mirrored, rotated, rows, solution }
+import ./samples { boxed, boxes, loose_clues, mirrored, picture_of, rotated, rows, solution }
 import ./scenes {
-  add_puzzle, answer, claim_next, log_in_editor, new_tester, puzzle_json, set_easy, tester_id,
-  with_server,
+  add_puzzle, answer, claim_next, log_in_editor, new_tester, puzzle_json, send_puzzle, set_easy,
+  tester_id, with_server,
 }
 
 test "the editor gets back what she uploaded, even after a crash" with scenarios {
@@ -82,12 +82,6 @@ const first_way = "1234 3412 2143 4321"
 const second_way = "1234 3412 4123 2341"
 const rotated_clues = "..31 3142 ..13 1324"
 
-fn upload_reply(editor: TestClient, clues: Str, solved: Str) -> scenarios.Reply {
-  reply = editor.post("/puzzles", puzzle_json(rows(clues), rows(solved)))
-  expect reply.status() == 201
-  reply
-}
-
 fn expect_mark(editor: TestClient, id: Str, puzzle_id: Str, tester: Str?, found: Rows) {
   shown = editor.get("/puzzles/{id}")
   expect shown.json_at("ambiguous") == "true"
@@ -102,7 +96,7 @@ test "a grid that's uploaded with two solutions is ambiguous at once, and after 
   with_server(() => {
     editor = log_in_editor()
     ann = new_tester(editor, "ann")
-    replies = [first_way, second_way].map(way => upload_reply(editor, two_way_clues, way))
+    replies = [first_way, second_way].map(way => send_puzzle(editor, two_way_clues, way))
     expect replies.map(reply => reply.json_at("ambiguous")) == ["false", "true"]
 
     ids = replies.map(reply => reply.text_at("id"))
@@ -129,7 +123,7 @@ test "a rotated upload is compared with a withdrawn one, and is shown that way u
     expect answer(ann, claim_next(ann), first_way).body == `{"valid":true}`
     expect editor.delete("/puzzles/{id}").status() == 204
 
-    reply = upload_reply(editor, rotated_clues, "2431 3142 4213 1324")
+    reply = send_puzzle(editor, rotated_clues, "2431 3142 4213 1324")
     expect reply.json_at("ambiguous") == "true"
     expect_mark(editor, reply.text_at("id"), id, none, rows(second_way))
   })
@@ -154,10 +148,8 @@ test "copies that agree aren't marked, and an upload leaves a tester's mark as i
 test "of two solutions that are uploaded at once, the later one marks the grid" with scenarios {
   with_server(() => {
     (editor, ways) = (log_in_editor(), [first_way, second_way])
-    replies = simulate(
-      only: [],
-      () => tasks.map_index(2, i => upload_reply(editor, two_way_clues, ways[i])),
-    )
+    replies =
+      simulate(only: [], () => tasks.map_index(2, i => send_puzzle(editor, two_way_clues, ways[i])))
     expect replies.map(reply => reply.json_at("ambiguous")).sorted() == ["false", "true"]
 
     later = if replies[0].json_at("ambiguous") == "true" { 0 } else { 1 }
@@ -170,7 +162,7 @@ test "the same solution sent twice marks a grid that lines up with itself anothe
     with scenarios {
   with_server(() => {
     editor = log_in_editor()
-    first = upload_reply(editor, "1... .... .... ....", first_way)
+    first = send_puzzle(editor, "1... .... .... ....", first_way)
     expect first.json_at("ambiguous") == "false"
     second = add_puzzle(editor, "1... .... .... ....", first_way)
     expect_mark(editor, second, first.text_at("id"), none, rows("1324 2413 3142 4231"))
@@ -330,8 +322,7 @@ test "wherever the editor sees a puzzle, it names the earliest upload of its gri
     if claimed.status() == 201 {
       id = claimed.text_at("id")
       filled = pages[ids.find(id) else panic("not uploaded")].solution
-      sent = json.object().put("answer", filled).put("minutes", 5).finish()
-      expect ann.post("/claims/{id}/answer", sent).body == `{"valid":true}`
+      expect answer(ann, id, picture_of(filled), 5).body == `{"valid":true}`
       expect_copies(editor.get("/running-order"), "groups.0.puzzles", copy_of)
     }
 

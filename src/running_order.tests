@@ -207,9 +207,9 @@ test "a slow tester's puzzle is still found to be the gentlest" with scenarios {
       id = claim_next(if turn < 3 { ann } else { bo })
       minutes = true_minutes.get(id) else panic("not uploaded")
       _ = if turn < 3 {
-        answer(ann, id, minutes: minutes / 2)
+        answer(ann, id, minutes: Hundredths(minutes / 2))
       } else {
-        answer(bo, id, minutes: minutes * 2)
+        answer(bo, id, minutes: Hundredths(minutes * 2))
       }
     }
 

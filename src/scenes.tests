@@ -1,9 +1,10 @@
 // Steps for the tests that run the real server on a simulated network, disk and clock.
 import json
 import server/scenarios { Reply, TestClient, anonymous, as_user, start }
+import ./grading { Hundredths }
 import ./grid { Region, Rows }
 import ./main
-import ./samples { boxes, rows, solution }
+import ./samples { boxes, clues_for, rows, solution }
 
 pub fn with_server(scene: fn()) {
   editor = ["EDITOR_NAME=edith", "EDITOR_PASSWORD=edith password"]
@@ -73,17 +74,43 @@ pub fn puzzle_json(
     .finish()
 }
 
+pub fn send_puzzle(
+  editor: TestClient,
+  clues: Str,
+  solved: Str = solution,
+  title: Str = "A puzzle",
+) -> Reply {
+  reply = editor.post("/puzzles", puzzle_json(rows(clues), rows(solved), title))
+  expect reply.status() == 201
+  reply
+}
+
 // Returns the new puzzle's id.
 pub fn add_puzzle(editor: TestClient, clues: Str, solved: Str = solution) -> Text {
-  reply = editor.post("/puzzles", puzzle_json(rows(clues), rows(solved)))
-  expect reply.status() == 201
-  reply.text_at("id")
+  send_puzzle(editor, clues, solved).text_at("id")
+}
+
+// The same, for a puzzle whose title is a letter, which says what its clues are.
+pub fn add_lettered(editor: TestClient, letter: Str) -> Text {
+  send_puzzle(editor, clues_for(letter), title: letter).text_at("id")
 }
 
 // Returns the id of the puzzle that the tester is given.
 pub fn claim_next(tester: TestClient) -> Text { tester.post("/claims", "").text_at("id") }
 
-pub fn answer(tester: TestClient, id: Str, filled: Str = solution, minutes: Int = 10) -> Reply {
-  body = json.object().put("answer", rows(filled)).put("minutes", minutes).finish()
+// Whole minutes are sent with no decimal point, as a person would write them.
+pub fn answer(
+  tester: TestClient,
+  id: Str,
+  filled: Str = solution,
+  minutes: Hundredths = 10,
+) -> Reply {
+  written = minutes.text().without_trailing_zeros()
+  body = "\{\"answer\":{json.encode(rows(filled))},\"minutes\":{written}}"
   tester.post("/claims/{id}/answer", body)
+}
+
+pub fn solve_next(tester: TestClient, expected_id: Str, minutes: Hundredths) {
+  expect claim_next(tester) == expected_id
+  expect answer(tester, expected_id, minutes: minutes).status() == 200
 }

@@ -1,5 +1,6 @@
 import tasks
 import server/scenarios { kill, start }
+import ./grading { Hundredths }
 import ./samples { boxes, loose_clues, mirrored, other_solution, rotated, rows, solution }
 import ./scenes {
   add_puzzle, answer, claim_next, log_in_editor, new_tester, puzzle_json, with_server,
@@ -106,7 +107,8 @@ test "a malformed answer is refused, and the claim stays open" with scenarios {
     (id, ann) = (add_puzzle(editor, loose_clues), new_tester(editor, "ann"))
     _ = claim_next(ann)
     expect answer(ann, id, "1234 3412 2143").text_at("error") == "bad_answer"
-    for minutes in [-1, 0, 100_001] { expect answer(ann, id, minutes: minutes).status() == 400 }
+    bad_minutes: List<Hundredths> = [-1, 0, 100_001]
+    for minutes in bad_minutes { expect answer(ann, id, minutes: minutes).status() == 400 }
     expect answer(ann, id).body == `{"valid":true}`
   })
 }
