@@ -1,15 +1,11 @@
-import ./samples { boxed, first_cells, other_solution, rows, solution }
-import ./state { Tester }
+import ./histories { put_puzzle, put_tester }
+import ./samples { first_cells, other_solution, rows, solution }
 
 // The puzzles' ids are "0", "1" and so on, and so are the testers'.
 fn desk_with(clue_counts: [Int], tester_count: Size) -> State {
   var state = State()
-  for id in 0..tester_count { state.testers.put("{id}", Tester { name: "tester {id}" }) }
-  for id, count in clue_counts {
-    state.puzzles.put("{id}", Puzzle("A puzzle", boxed(first_cells(count))))
-    state.solutions.put("{id}", access.for_editor_only(rows(solution)))
-  }
-
+  for id in 0..tester_count { put_tester(edit state, "{id}") }
+  for id, count in clue_counts { put_puzzle(edit state, "{id}", first_cells(count)) }
   state
 }
 

@@ -2,13 +2,13 @@ import random
 import tasks
 import server/scenarios { Reply, TestClient, anonymous, kill, start }
 import ./desk
-import ./histories { meet_fate, state_after }
-import ./samples { boxed, first_cells, mirrored, other_solution, rows, solution }
+import ./histories { assign, meet_fate, put_puzzle, put_tester, state_after }
+import ./samples { first_cells, mirrored, other_solution, rows, solution }
 import ./scenes {
   add_lettered, answer, claim_next, log_in, log_in_editor, new_tester, puzzle_json, set_easy,
   solve_next, take_from, tester_id, with_server,
 }
-import ./state { Assignment, Outcome, Puzzle, Tester }
+import ./state { Assignment, Outcome }
 
 // Ann's times for P, Q, R and S.
 const ann_minutes: [Hundredths] = [4, 5, 6, 10]
@@ -670,8 +670,7 @@ fn take_turn(edit state: State, tester: Str, edit rng: random.Rng) {
       else => :solved(minutes)
     }
 
-    key = (copy tester, state.puzzle(puzzle_id).fingerprint)
-    return state.save_assignment(key, Assignment { puzzle_id, outcome })
+    return assign(edit state, tester, puzzle_id, outcome)
   }
 
   var unset = copy state
@@ -719,14 +718,11 @@ test "over any run, the report and each claim agree with the model" (seed: u64) 
   set_time_limit(120s)
   var rng = random.new(seed), state = State()
   names = ["ann", "bo", "cy", "di", "ed"]
-  for name in names { state.testers.put(name, Tester { name }) }
+  for name in names { put_tester(edit state, name) }
   for step in 0..120 {
     tester = names[rng.below(names.size)]
     match if step < 7 { 0 } else { rng.below(24) } {
-      0 => state.puzzles.put(
-        step.zero_pad(3),
-        Puzzle("A puzzle", boxed(first_cells(rng.below(16)))),
-      )
+      0 => put_puzzle(edit state, step.zero_pad(3), first_cells(rng.below(16)))
       1 | 2 => {
         (minutes, places) = (Minutes.units(100 * (2 + rng.below(7))), 1 + rng.below(4))
         state.easy_setting = EasySetting { yardstick_id: tester, minutes, places }

@@ -1,16 +1,41 @@
-// Builds a desk's data from a list of attempts, for the tests that need no server.
+// Builds a desk's data directly, for the tests that need no server.
 import ./access
-import ./samples { boxed, first_cells, other_solution, rows }
+import ./samples { boxed, first_cells, other_solution, rows, solution }
 import ./state { Ambiguity, Assignment, AssignmentKey, Outcome, Puzzle, State, Tester }
+
+// The name is their id too.
+pub fn put_tester(edit state: State, name: Str) { state.testers.put(name, Tester { name }) }
+
+// The id is its title too.
+pub fn put_puzzle(edit state: State, id: Str, clues: Str, solved: Str = solution) {
+  state.puzzles.put(id, Puzzle(id, boxed(clues)))
+  state.solutions.put(id, access.for_editor_only(rows(solved)))
+}
+
+pub fn key_for(state: State, tester_id: Str, puzzle_id: Str) -> AssignmentKey {
+  (tester_id, state.puzzle(puzzle_id).fingerprint)
+}
+
+pub fn assign(edit state: State, tester_id: Str, puzzle_id: Str, outcome: Outcome = :open) {
+  state.save_assignment(key_for(state, tester_id, puzzle_id), Assignment { puzzle_id, outcome })
+}
+
+pub fn set_withdrawn(edit state: State, id: Str, is_withdrawn: Bool) {
+  expect state.puzzles.update(id, puzzle => { puzzle.is_withdrawn = is_withdrawn })
+}
+
+pub fn mark(edit state: State, puzzle_id: Str, answer: Str, tester_id: Str? = "ann") {
+  found = Ambiguity { puzzle_id, tester_id, answer: access.for_editor_only(rows(answer)) }
+  state.ambiguities.put(state.puzzle(puzzle_id).fingerprint, found)
+}
 
 // Takes a tester's name, a puzzle's id, and how that attempt ended.
 pub fn state_after(attempts: [(Str, Str, Outcome)], ids: [Str] = ["a", "b", "c", "d"]) -> State {
   var state = State()
-  for at, id in ids { state.puzzles.put(id, Puzzle(id, boxed(first_cells(at)))) }
+  for at, id in ids { put_puzzle(edit state, id, first_cells(at)) }
   for (name, puzzle_id, outcome) in attempts {
-    state.testers.put(name, Tester { name })
-    key: AssignmentKey = (name, state.puzzle(puzzle_id).fingerprint)
-    state.save_assignment(key, Assignment { puzzle_id, outcome })
+    put_tester(edit state, name)
+    assign(edit state, name, puzzle_id, outcome)
   }
 
   state
@@ -19,13 +44,6 @@ pub fn state_after(attempts: [(Str, Str, Outcome)], ids: [Str] = ["a", "b", "c",
 pub type Fate = kept | withdrawn | ambiguous | both
 
 pub fn meet_fate(edit state: State, id: Str, fate: Fate) {
-  if fate is :withdrawn | :both {
-    expect state.puzzles.update(id, puzzle => { puzzle.is_withdrawn = true })
-  }
-
-  if fate is :ambiguous | :both {
-    found = access.for_editor_only(rows(other_solution))
-    mark = Ambiguity { puzzle_id: id, tester_id: "ann", answer: found }
-    state.ambiguities.put(state.puzzle(id).fingerprint, mark)
-  }
+  if fate is :withdrawn | :both { set_withdrawn(edit state, id, true) }
+  if fate is :ambiguous | :both { mark(edit state, id, other_solution) }
 }

@@ -1,6 +1,7 @@
 import tasks
 import server/scenarios { TestClient, kill, start }
 import ./grid { Cell }
+import ./histories { put_puzzle }
 import ./samples { boxed, boxes, loose_clues, mirrored, picture_of, rotated, rows, solution }
 import ./scenes {
   add_puzzle, answer, claim_next, log_in_editor, new_tester, puzzle_json, send_puzzle, set_easy,
@@ -172,12 +173,11 @@ test "the same solution sent twice marks a grid that lines up with itself anothe
 // Earlier releases saved such pairs with no mark.
 test "among saved copies that already disagree, the earliest that differs is named" {
   var state = State()
-  puzzle = Puzzle("A puzzle", boxed(two_way_clues))
   for at, way in [first_way, second_way, second_way] {
-    state.puzzles.put("{at}", puzzle)
-    state.solutions.put("{at}", access.for_editor_only(rows(way)))
+    put_puzzle(edit state, "{at}", two_way_clues, way)
   }
 
+  puzzle = Puzzle("A puzzle", boxed(two_way_clues))
   expect first_disagreement(state, puzzle, rows(first_way)) == some(("1", rows(first_way)))
   expect first_disagreement(state, puzzle, rows(second_way)) == some(("0", rows(second_way)))
 }

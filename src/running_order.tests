@@ -1,9 +1,8 @@
 import random
 import server/scenarios { kill, start }
 import ./desk
-import ./desk
 import ./histories { Fate, meet_fate, state_after }
-import ./samples { first_cells, other_solution, rows, solution }
+import ./samples { first_cells, other_solution, rows }
 import ./scenes { add_puzzle, answer, claim_next, log_in_editor, new_tester, with_server }
 import ./state { Minutes, Outcome }
 
@@ -31,7 +30,6 @@ test "an ambiguous puzzle isn't ranked, and links nobody" {
     ("bo", "a", :open),
     ("bo", "c", :solved(9)),
   ])
-  state.solutions.put("a", access.for_editor_only(rows(solution)))
   expect desk.take_answer(edit state, "bo", "a", rows(other_solution), 4)
   expect orders(state).sorted() == ["b", "c"]
   expect propose(state).unranked[0]
@@ -46,10 +44,7 @@ test "a withdrawn puzzle isn't listed, but still links its testers" {
     ("bo", "c", :solved(8)),
     ("cy", "d", :solved(1)),
   ])
-  for id in ["a", "d"] {
-    expect state.puzzles.update(id, puzzle => { puzzle.is_withdrawn = true })
-  }
-
+  for id in ["a", "d"] { meet_fate(edit state, id, :withdrawn) }
   expect orders(state) == ["cb"] and propose(state).unranked.is_empty()
 }
 

@@ -1,15 +1,16 @@
 // These tests break each rule in `State.rules` on purpose. The routes never do, so nothing else
 // would notice if a rule were weakened or removed.
 import ./access
+import ./histories { assign, key_for, mark, put_puzzle, put_tester, set_withdrawn }
 import ./samples { boxed, loose_clues, other_solution, rows, solution }
 
 fn sample_state() -> State {
   var state = State {}
-  for name in ["ann", "cy"] { state.testers.put(name, Tester { name }) }
-  add_puzzle(edit state, "p1", loose_clues)
-  add_puzzle(edit state, "twin", loose_clues)
-  add_puzzle(edit state, "p2", "1... .... .... ....")
-  add_puzzle(edit state, "withdrawn", "12.. .... .... ....")
+  for name in ["ann", "cy"] { put_tester(edit state, name) }
+  put_puzzle(edit state, "p1", loose_clues)
+  put_puzzle(edit state, "twin", loose_clues)
+  put_puzzle(edit state, "p2", "1... .... .... ....")
+  put_puzzle(edit state, "withdrawn", "12.. .... .... ....")
   set_withdrawn(edit state, "withdrawn", true)
   assign(edit state, "ann", "withdrawn", :taken_back)
   assign(edit state, "ann", "p1")
@@ -23,28 +24,6 @@ fn set_yardstick(edit state: State, yardstick_id: Str) {
   state.easy_setting = EasySetting { yardstick_id, minutes: 10, places: 3 }
 }
 
-fn add_puzzle(edit state: State, id: Str, clues: Str) {
-  state.puzzles.put(id, Puzzle(id, boxed(clues)))
-  state.solutions.put(id, access.for_editor_only(rows(solution)))
-}
-
-fn set_withdrawn(edit state: State, id: Str, is_withdrawn: Bool) {
-  expect state.puzzles.update(id, puzzle => { puzzle.is_withdrawn = is_withdrawn })
-}
-
-fn key_for(state: State, tester_id: Str, puzzle_id: Str) -> AssignmentKey {
-  (tester_id, state.puzzle(puzzle_id).fingerprint)
-}
-
-fn assign(edit state: State, tester_id: Str, puzzle_id: Str, outcome: Outcome = :open) {
-  state.assignments.put(key_for(state, tester_id, puzzle_id), Assignment { puzzle_id, outcome })
-}
-
-fn mark(edit state: State, puzzle_id: Str, answer: Str, tester_id: Str? = "ann") {
-  found = Ambiguity { puzzle_id, tester_id, answer: access.for_editor_only(rows(answer)) }
-  state.ambiguities.put(state.puzzle(puzzle_id).fingerprint, found)
-}
-
 // Returns whether the rules let this user make the edit. "edith" is the editor.
 fn is_allowed(user_id: Str, make_edit: fn(edit State)) -> Bool {
   before = sample_state()
@@ -56,22 +35,19 @@ fn is_allowed(user_id: Str, make_edit: fn(edit State)) -> Bool {
 }
 
 test "only the editor adds testers, and they stay on record" {
-  expect is_allowed("edith", state => state.testers.put("bo", Tester { name: "Bo" }))
-  expect not is_allowed("ann", state => state.testers.put("bo", Tester { name: "Bo" }))
+  expect is_allowed("edith", state => put_tester(edit state, "bo"))
+  expect not is_allowed("ann", state => put_tester(edit state, "bo"))
   expect not is_allowed("edith", state => state.testers.remove("ann"))
 }
 
 const other_clues = "123. .... .... ...."
 
 test "only the editor saves puzzles, each with its solution" {
-  expect is_allowed("edith", state => add_puzzle(edit state, "new", other_clues))
-  expect not is_allowed("ann", state => add_puzzle(edit state, "new", other_clues))
-  expect not is_allowed("ann", state => {
-    _ = state.puzzles.update("p1", puzzle => { puzzle.is_withdrawn = true })
-  })
-
+  expect is_allowed("edith", state => put_puzzle(edit state, "new", other_clues))
+  expect not is_allowed("ann", state => put_puzzle(edit state, "new", other_clues))
+  expect not is_allowed("ann", state => set_withdrawn(edit state, "p1", true))
   expect not is_allowed("edith", state => {
-    add_puzzle(edit state, "new", other_clues)
+    put_puzzle(edit state, "new", other_clues)
     state.solutions.remove("new")
   })
 }
@@ -84,7 +60,7 @@ test "only the editor sets the easy section, by a tester's pace" {
 }
 
 test "a puzzle's grid and its solution never change" {
-  expect not is_allowed("edith", state => add_puzzle(edit state, "p1", other_clues))
+  expect not is_allowed("edith", state => put_puzzle(edit state, "p1", other_clues))
   expect not is_allowed("edith", state => state.puzzles.remove("p1"))
   expect not is_allowed("edith", state => {
     state.solutions.put("p1", access.for_editor_only(rows(other_solution)))
@@ -93,7 +69,7 @@ test "a puzzle's grid and its solution never change" {
 
 test "a puzzle is saved with its own grid's fingerprint" {
   expect not is_allowed("edith", state => {
-    add_puzzle(edit state, "new", other_clues)
+    put_puzzle(edit state, "new", other_clues)
     state.puzzles.put("new", Puzzle { ..state.puzzle("new"), grid: boxed(loose_clues) })
   })
 }
@@ -168,7 +144,7 @@ test "only a valid answer that differs marks a puzzle" {
 // Returns whether the editor may upload these clues, and mark a puzzle with no tester's name.
 fn may_mark_on_upload(clues: Str, puzzle_id: Str, answer: Str) -> Bool {
   is_allowed("edith", state => {
-    add_puzzle(edit state, "new", clues)
+    put_puzzle(edit state, "new", clues)
     mark(edit state, puzzle_id, answer, none)
   })
 }
