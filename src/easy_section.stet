@@ -39,7 +39,7 @@ fn clear(editor: Editor, request: Request) -> Response {
   })
 }
 
-data Report {
+pub data Report {
   tester: Text,
   minutes: Minutes,
   places: Places,
@@ -51,7 +51,7 @@ data Report {
 
 Report is Json
 
-data Judged {
+pub data Judged {
   id: Text,
   title: Text,
   copy_of: Text?,
@@ -69,7 +69,7 @@ fn Judged.verdict(self, limit: Minutes) -> Verdict {
   Votes { in_favor: @in_favor, against: @against }.verdict(@minutes, limit)
 }
 
-fn report(state: State, setting: EasySetting) -> Report {
+pub fn report(state: State, setting: EasySetting) -> Report {
   claim every id: Text {
     times_listed(result.easy, id)
         + times_listed(result.in_doubt, id)

@@ -1,14 +1,12 @@
-import random
 import tasks
 import server/scenarios { Reply, TestClient, anonymous, kill, start }
-import ./desk
-import ./histories { assign, meet_fate, put_puzzle, put_tester, state_after }
+import ./histories { state_after }
 import ./samples { first_cells, mirrored, other_solution, rows, solution }
 import ./scenes {
   add_lettered, answer, claim_next, log_in, log_in_editor, new_tester, puzzle_json, set_easy,
   solve_next, take_from, tester_id, with_server,
 }
-import ./state { Assignment, Outcome }
+import ./state { Outcome }
 
 // Ann's times for P, Q, R and S.
 const ann_minutes: [Hundredths] = [4, 5, 6, 10]
@@ -437,312 +435,4 @@ test "a puzzle whose grade is too large to write is in doubt, whatever its votes
   expect shown.in_doubt.last()
     is some(Judged { id: "p", in_favor: 3, against: 0, minutes: none, .. })
   expect shown.easy.is_empty() and shown.short_by == 1
-}
-
-// ## Harm that must never be done
-
-const dozen: [Str] = ["a", "b", "c", "d", "e", "f", "g", "h", "i", "j", "k", "l"]
-
-// Twelve testers work in three teams, each with four puzzles, and sometimes try another team's.
-fn team_solves(edit rng: random.Rng) -> List<(Size, Size)> {
-  rarity = 4 + rng.below(40)
-  var solves = List<(Size, Size)>()
-  for tester in 0..12 {
-    for puzzle in 0..12 {
-      is_solved = if tester / 4 == puzzle / 4 { rng.below(8) > 0 } else { rng.below(rarity) == 0 }
-      if is_solved { solves.push((tester, puzzle)) }
-    }
-  }
-
-  solves
-}
-
-test "whichever time is mistyped, steady testers never make a hard puzzle easy" (seed: u64) {
-  set_time_limit(120s)
-  var rng = random.new(seed)
-  slowness = List.filled_by(12, _ => 1 + rng.below(4))
-  truth = List.filled_by(12, _ => 1 + rng.below(30))
-  solves = team_solves(edit rng)
-  var state = state_after(
-    solves.map(((tester, puzzle)) => {
-      (
-        dozen[tester],
-        dozen[puzzle],
-        Outcome.solved(Minutes.units(100 * slowness[tester] * truth[puzzle])),
-      )
-    }),
-    dozen,
-  )
-
-  setting = EasySetting { yardstick_id: dozen[0], minutes: 20, places: 1 }
-  for (key, row) in state.assignments.all().to_list() {
-    :solved(minutes) = row.outcome else panic("they're all solves")
-    slip = Minutes.units(if rng.below(2) == 0 { minutes.units / 10 } else { minutes.units * 10 })
-    state.save_assignment(key, Assignment { ..row, outcome: :solved(slip) })
-    for puzzle in report(state, setting).easy {
-      expect truth[dozen.find(puzzle.id) else panic("not uploaded")] * slowness[0] <= 20
-    }
-
-    state.save_assignment(key, row)
-  }
-}
-
-// A verdict depends on `minutes`. The times are long, since that's where a billionth is likeliest
-// to tip a rounding.
-test "multiplying another tester's times changes nothing in the report" (seed: u64) {
-  var rng = random.new(seed)
-  state = state_after(
-    team_solves(edit rng).map(((tester, puzzle)) => {
-      hundredths = 500_000 + rng.below(500_000)
-      (
-        dozen[tester],
-        dozen[puzzle],
-        Outcome.solved(Minutes.units(hundredths * if tester == 0 { 10 } else { 1 })),
-      )
-    }),
-    dozen,
-  )
-
-  setting = EasySetting { yardstick_id: dozen[0], minutes: 75_000, places: 12 }
-  shown = report(state, setting)
-  for tester in dozen[1..] {
-    expect report(with_times_multiplied(copy state, tester, 2 + rng.below(9)), setting) == shown
-  }
-}
-
-// ## A slow model of the votes, and of who gets what
-
-data Attempt { tester: Text, puzzle: Text, outcome: Outcome }
-
-// `attempts` leaves out ambiguous puzzles, and claims that were taken back.
-type Model { attempts: List<Attempt>, solves: List<Attempt> }
-
-fn Model.new(state: State) -> Model {
-  attempts = state.assignments.all().to_list().filter_map(((key, row)) => {
-    if state.ambiguities.has(key.1) or row.outcome is :taken_back { return none }
-    Attempt { tester: key.0, puzzle: row.puzzle_id, outcome: row.outcome }
-  })
-
-  Model { solves: attempts.filter(it => it.outcome is :solved(_)), attempts }
-}
-
-fn Model.shared(self, tester: Str) -> Int {
-  @solves.count(own => {
-    own.tester == tester and @solves.any(it => it.puzzle == own.puzzle and it.tester != tester)
-  })
-}
-
-// The testers and the puzzles that a chain leads to. Their ids differ.
-fn Model.linked_to(self, tester: Str) -> Set<Text> {
-  var found = Set<Text>(), size = 0
-  found.add(tester)
-  while found.size > size {
-    size = found.size
-    for it in @solves {
-      if found.has(it.tester) or found.has(it.puzzle) { found.extend([it.tester, it.puzzle]) }
-    }
-  }
-
-  found
-}
-
-// Three chains share no solve exactly when the loss of any two solves leaves a chain (Menger).
-fn Model.measured(self, yardstick_id: Str) -> Set<Text> {
-  if @shared(yardstick_id) < 3 { return Set() }
-  var measured = @linked_to(yardstick_id)
-  for second in 0..@solves.size {
-    for first in 0..second {
-      var rest = Model { attempts: [], solves: @solves }
-      _ = rest.solves.remove(second)
-      _ = rest.solves.remove(first)
-      measured = measured.intersection(rest.linked_to(yardstick_id))
-    }
-  }
-
-  measured
-}
-
-// Each tester's slowness and each puzzle's minutes, as the running order has them before they're
-// rounded.
-fn grades_in(state: State) -> Map<Text, F64> {
-  var scores = Map<Text, Int>()
-  for group in chains.find_groups(results.gather(state).solvers) {
-    grades = grading.grade(group)
-    for at, score in grades.slowness { scores[group.solvers[at].id] = score }
-    for id, score in grades.difficulty { scores[id] = score }
-  }
-
-  Map.of_pairs(scores.map((id, score) => (copy id, (F64(score) / 1_000_000_000.0).exp())))
-}
-
-// Each puzzle's list and its votes for and against, by id.
-fn Model.judge(self, state: State, setting: EasySetting) -> Map<Text, (Verdict, Int, Int)> {
-  (grades, measured) = (grades_in(state), @measured(setting.yardstick_id))
-  var judged = Map<Text, (Verdict, Int, Int)>()
-  for (id, puzzle) in state.puzzles.all().to_list() {
-    if puzzle.is_withdrawn or state.is_ambiguous(puzzle) { continue }
-    var pro = 0, con = 0
-    for it in @attempts.filter(it => it.puzzle == id) {
-      if it.outcome is :wrong(_) | :gave_up { con += 1 }
-      :solved(minutes) = it.outcome else continue
-      if measured.has(it.tester) {
-        hers = grades.get(setting.yardstick_id) else panic("she's measured")
-        theirs = grades.get(it.tester) else panic("they're measured")
-        hundredths = (F64(minutes.units) * hers / theirs + 0.000_1).round()
-        if hundredths <= F64(setting.minutes.units) { pro += 1 } else { con += 1 }
-      }
-    }
-
-    is_within = grades.get(id) is some(minutes)
-      and grades.get(setting.yardstick_id) is some(hers)
-      and (100.0 * minutes * hers + 0.000_1).round() <= F64(setting.minutes.units)
-    list: Verdict = if pro > 2 and pro > con + 1 and is_within {
-      :easy
-    } else if con > pro + 1 {
-      :not_easy
-    } else {
-      :in_doubt
-    }
-
-    judged[id] = (list, pro, con)
-  }
-
-  judged
-}
-
-// No upload in these runs is turned, so copies have the same clues.
-fn places_left(state: State, judged: Map<Text, (Verdict, Int, Int)>, setting: EasySetting) -> Int {
-  easy =
-    judged.filter_map((id, it) => if it.0 is :easy { state.puzzle(id).grid.clues } else { none })
-  max(setting.places - Set.of(easy).size, 0)
-}
-
-// Returns none where the setting shouldn't affect the choice.
-fn Model.choice_for(self, state: State, tester: Str) -> Text? {
-  setting = try state.easy_setting
-  judged = @judge(state, setting)
-  if @shared(tester) < 3 or places_left(state, judged, setting) == 0 { return none }
-
-  allowed =
-    judged.keys().filter(id => not state.assignments.has((tester, state.puzzle(id).fingerprint)))
-  group = @linked_to(tester)
-  if @solves.any(it => allowed.has(it.puzzle) and not group.has(it.puzzle)) { return none }
-
-  allowed.min_by(id => {
-    (list, pro, con) = judged.get(id) else panic("it's allowed")
-    had = @attempts.filter(it => it.puzzle == id)
-    is_held = had.any(it => it.outcome is :open)
-    rank = if had.is_empty() { 1 } else if list != :in_doubt { 4 } else if is_held { 3 } else { 2 }
-    (rank, if rank == 4 { 0 } else { con - pro }, had.size, @solves.count(it => it.puzzle == id))
-  })
-}
-
-fn verdicts(shown: Report) -> Map<Text, (Verdict, Int, Int)> {
-  var found = Map<Text, (Verdict, Int, Int)>()
-  for (verdict, list) in [
-    (Verdict.easy, shown.easy),
-    (Verdict.in_doubt, shown.in_doubt),
-    (Verdict.not_easy, shown.not_easy),
-  ] {
-    for puzzle in list {
-      expect not found.has(puzzle.id)
-      found[puzzle.id] = (verdict, puzzle.in_favor, puzzle.against)
-    }
-  }
-
-  found
-}
-
-fn take_back_and_compare(edit state: State, tester: Str, puzzle_id: Str) {
-  before = state.easy_setting.map(setting => report(state, setting))
-  desk.take_back(edit state, tester, puzzle_id)
-  expect state.easy_setting.map(setting => report(state, setting)) == before
-}
-
-// The tester returns the puzzle that they hold or has it taken back, or else claims one.
-fn take_turn(edit state: State, tester: Str, edit rng: random.Rng) {
-  if desk.open_claim(state, tester) is some(puzzle_id) {
-    minutes = Minutes.units(100 * (1 + rng.below(8)))
-    outcome: Outcome = match rng.below(13) {
-      0 => :gave_up
-      1 => :wrong(minutes)
-      2 => return take_back_and_compare(edit state, tester, puzzle_id)
-      else => :solved(minutes)
-    }
-
-    return assign(edit state, tester, puzzle_id, outcome)
-  }
-
-  var unset = copy state
-  unset.easy_setting = none
-  expected = Model(state).choice_for(state, tester) else given_to(edit unset, tester)
-  expect given_to(edit state, tester) == expected
-}
-
-fn given_to(edit state: State, tester: Str) -> Text? {
-  desk.hand_out(edit state, tester) catch error.Error { status: 409, .. } { none }
-}
-
-fn with_times_multiplied(take state: State, tester: Str, factor: Int) -> State {
-  for (key, row) in state.assignments.all().under(tester).to_list() {
-    :solved(minutes) = row.outcome else continue
-    outcome = Outcome.solved(Minutes.units(minutes.units * factor))
-    state.save_assignment(key, Assignment { ..row, outcome })
-  }
-
-  state
-}
-
-test "a tester is measured exactly when no two solves are all that join them to the yardstick" (
-  seed: u64,
-) {
-  set_time_limit(120s)
-  var rng = random.new(seed)
-  puzzle_ids = dozen.map(letter => "puzzle {letter}")
-  state = state_after(
-    team_solves(edit rng)
-      .map(((tester, at)) => (dozen[tester], puzzle_ids[at][..], Outcome.solved(5))),
-    puzzle_ids.map(id => id[..]),
-  )
-
-  so_far = results.gather(state)
-  groups = chains.find_groups(so_far.solvers)
-  voters = votes.measured_testers(so_far, groups, votes.at_her_pace(groups, "a"), "a")
-  expected = Model(state).measured("a").keys().filter(id => state.testers.has(id))
-  expect voters.map(voter => voter.solver.id).sorted() == expected.sorted()
-}
-
-// Some of the uploads are copies. A run has to be long for anyone to be measured, so its steps come
-// from a seed.
-test "over any run, the report and each claim agree with the model" (seed: u64) {
-  set_time_limit(120s)
-  var rng = random.new(seed), state = State()
-  names = ["ann", "bo", "cy", "di", "ed"]
-  for name in names { put_tester(edit state, name) }
-  for step in 0..120 {
-    tester = names[rng.below(names.size)]
-    match if step < 7 { 0 } else { rng.below(24) } {
-      0 => put_puzzle(edit state, step.zero_pad(3), first_cells(rng.below(16)))
-      1 | 2 => {
-        (minutes, places) = (Minutes.units(100 * (2 + rng.below(7))), 1 + rng.below(4))
-        state.easy_setting = EasySetting { yardstick_id: tester, minutes, places }
-      }
-      3 => match rng.below(4) {
-        0 => meet_fate(edit state, rng.below(7).zero_pad(3), :withdrawn)
-        1 => meet_fate(edit state, rng.below(7).zero_pad(3), :ambiguous)
-        else => state.easy_setting = none
-      }
-      else => take_turn(edit state, tester, edit rng)
-    }
-
-    setting = state.easy_setting else continue
-    if step % 10 != 9 { continue }
-    (shown, judged) = (report(state, setting), Model(state).judge(state, setting))
-    expect verdicts(shown) == judged
-    expect shown.short_by == places_left(state, judged, setting)
-    if tester != setting.yardstick_id {
-      slowed = with_times_multiplied(copy state, tester, 2 + rng.below(9))
-      expect verdicts(report(slowed, setting)) == judged
-    }
-  }
 }
