@@ -180,6 +180,44 @@ test "a puzzle that was returned can't be taken back, however it ended" with sce
   })
 }
 
+test "the tester is told that they've already returned a puzzle, and so is the editor"
+    with scenarios {
+  with_server(() => {
+    editor = log_in_editor()
+    p = add_puzzle(editor, loose_clues)
+    testers = ["ann", "bob", "cy"].map(name => new_tester(editor, name))
+    for tester in testers {
+      expect claim_next(tester) == p and tester.post("/claims/{p}/give-up", "").status() == 204
+    }
+
+    for (refusal, message) in [
+      (testers[0].post("/claims/{p}/give-up", ""), "you've already returned this puzzle"),
+      (answer(testers[0], p), "you've already returned this puzzle"),
+      (take_from(editor, "ann", p), "they've already returned this puzzle"),
+    ] {
+      expect refusal.status() == 409 and refusal.text_at("error") == "already_returned"
+      expect refusal.text_at("message") == message
+    }
+  })
+}
+
+test "a claim that's repeated after it was taken back gets its first reply, and holds nothing"
+    with scenarios {
+  with_server(() => {
+    editor = log_in_editor()
+    (p, ann) = (add_puzzle(editor, loose_clues), new_tester(editor, "ann"))
+    with_key = ann.with_header("idempotency-key", "k")
+    first = with_key.post("/claims", "")
+    expect first.status() == 201 and take_from(editor, "ann", p).status() == 204
+
+    repeated = with_key.post("/claims", "")
+    expect repeated.status() == 201 and repeated.body == first.body
+    expect ann.get("/claims/current").status() == 404 and holding(editor, "ann") is none
+    refusal = ann.post("/claims", "")
+    expect refusal.status() == 409 and refusal.text_at("error") == "none_left"
+  })
+}
+
 test "only the editor takes back, and only the puzzle that the tester holds" with scenarios {
   has_solved = each(false, true)
   once_ann_holds_p((Desk { editor, ann, bob, p, q, .. }) => {

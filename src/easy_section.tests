@@ -385,6 +385,82 @@ test "puzzles with the same grade are in order of upload, and a slightly gentler
   })
 }
 
+// ## The desk's known limits, which README lists
+
+test "where several paces fit equally well, a verdict can turn on which tester was added first"
+    with scenarios {
+  is_dee_first = each(false, true)
+  times: List<(Str, List<Hundredths>)> = [
+    ("ann", [10, 10, 8, 10]),
+    ("bob", [6, 10, 5, 10]),
+    ("cy", [15, 15, 8, 6]),
+    ("dee", [15, 6, 5, 8]),
+  ]
+  with_server(() => {
+    editor = log_in_editor()
+    rows_in_order = if is_dee_first { [times[3]] + times[..3] } else { times }
+    testers = rows_in_order.map(((name, _)) => new_tester(editor, name))
+    for puzzle, letter in ["P", "Q", "R", "S"] {
+      id = add_lettered(editor, letter)
+      for at, tester in testers { solve_next(tester, id, rows_in_order[at].1[puzzle]) }
+    }
+
+    _ = set_to(editor, "ann", places: 4)
+    if is_dee_first {
+      expect_report(editor, "R (5.55, 4, 0) S (9.61, 3, 1) P (10, 3, 1) Q (10, 3, 1)", "", "", 0)
+    } else {
+      in_doubt = "P (10.40, 2, 2) Q (10.40, 2, 2)"
+      expect_report(editor, "R (5.77, 4, 0) S (9.61, 3, 1)", in_doubt, "", 2)
+    }
+  })
+}
+
+test "the yardstick can be outvoted, and copies don't share their votes" with scenarios {
+  with_server(() => {
+    editor = log_in_editor()
+    ids = ["A", "B", "C", "P"].map(letter => add_lettered(editor, letter))
+    testers = ["ann", "bob", "cy", "dee"].map(name => new_tester(editor, name))
+    for tester in testers {
+      for id in ids[..3] { solve_next(tester, id, 20) }
+      solve_next(tester, ids[3], if tester.name == "ann" { 60 } else { 9 })
+    }
+
+    _ = set_to(editor, "ann", places: 2)
+    not_easy = "A (20, 0, 4) B (20, 0, 4) C (20, 0, 4)"
+    expect_report(editor, "P (9, 3, 1)", "", not_easy, 1)
+
+    (q, q2) = (add_lettered(editor, "Q"), add_lettered(editor, "Q"))
+    held = testers.map(tester => claim_next(tester))
+    expect held.sorted() == [q, q, q2, q2]
+    for at, tester in testers { expect answer(tester, held[at], minutes: 5).status() == 200 }
+    expect_report(editor, "P (9, 3, 1)", "Q (5, 2, 0) Q (5, 2, 0)", not_easy, 1)
+    for tester in testers {
+      refusal = tester.post("/claims", "")
+      expect refusal.status() == 409 and refusal.text_at("error") == "none_left"
+    }
+  })
+}
+
+test "a puzzle that beat everyone is not yet solved, and not easy" with scenarios {
+  with_server(() => {
+    editor = log_in_editor()
+    p = add_lettered(editor, "P")
+    for name in ["ann", "bob", "cy"] {
+      tester = new_tester(editor, name)
+      expect claim_next(tester) == p and tester.post("/claims/{p}/give-up", "").status() == 204
+    }
+
+    order = editor.get("/running-order")
+    expect order.json_at("groups") == "[]" and order.int_at("unranked.size") == 1
+    expect order.text_at("unranked.0.id") == p
+    expect order.text_at("unranked.0.reason") == "not_yet_solved"
+    _ = set_to(editor, "ann", places: 1)
+    expect_report(editor, "", "", "P (null, 0, 3)", 1)
+  })
+}
+
+// ## The report, with no server
+
 test "her group's puzzles come first, as in the running order, and then the rest by upload" {
   state = state_after(
     [

@@ -35,6 +35,22 @@ test "a flawed grid or a wrong solution is refused, and nothing is saved" with s
   })
 }
 
+test "a title has 1 to 200 characters, and a page 1 to 500 puzzles" with scenarios {
+  with_server(() => {
+    editor = log_in_editor()
+    longest = send_puzzle(editor, loose_clues, title: "é".repeat(200))
+    for title in ["é".repeat(201), ""] {
+      sent = puzzle_json(rows(loose_clues), rows(solution), title)
+      expect editor.post("/puzzles", sent).status() == 400
+    }
+
+    page = editor.get("/puzzles?limit=500")
+    expect page.status() == 200 and page.int_at("puzzles.size") == 1
+    expect page.json_at("puzzles.0") == longest.body
+    for limit in [0, 501] { expect editor.get("/puzzles?limit={limit}").status() == 400 }
+  })
+}
+
 test "puzzles are listed in pages, oldest first" with scenarios {
   with_server(() => {
     editor = log_in_editor()

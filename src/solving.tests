@@ -3,7 +3,7 @@ import server/scenarios { kill, start }
 import ./grading { Hundredths }
 import ./samples { boxes, loose_clues, mirrored, other_solution, rotated, rows, solution }
 import ./scenes {
-  add_puzzle, answer, claim_next, log_in_editor, new_tester, puzzle_json, with_server,
+  add_puzzle, answer, claim_next, log_in_editor, new_tester, puzzle_json, send_puzzle, with_server,
 }
 
 test "a tester gets the grid and nothing else, and can look at it again after a crash"
@@ -46,6 +46,21 @@ test "a tester gets the regions sorted, and the editor gets them as she listed t
     expect ann.post("/claims", "").json_at("regions") == sorted
     expect ann.get("/claims/current").json_at("regions") == sorted
     expect editor.get("/puzzles/{id}").json_at("regions") == json.encode(listed)
+  })
+}
+
+test "a region that's listed twice is shown twice, and doesn't make a new grid" with scenarios {
+  with_server(() => {
+    editor = log_in_editor()
+    listed = boxes() + [boxes()[0].reversed()]
+    first = editor.post("/puzzles", puzzle_json(rows(loose_clues), rows(solution), regions: listed))
+    claimed = new_tester(editor, "ann").post("/claims", "")
+    expect claimed.int_at("regions.size") == 5
+    for at in 0..2 {
+      expect claimed.json_at("regions.{at}") == "[[0,0],[0,1],[1,0],[1,1]]"
+    }
+
+    expect send_puzzle(editor, loose_clues).text_at("copy_of") == first.text_at("id")
   })
 }
 
