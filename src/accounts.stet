@@ -14,7 +14,6 @@ pub fn add_routes(edit router: http.Router<Text>) {
   router.write("POST /logout", log_out)
   router.read("GET /testers", list_testers)
   router.write("DELETE /testers/:id", dismiss)
-  router.write("DELETE /testers/:id/claims/:puzzle", take_back)
 
   // These hash a password, so they get a longer time limit.
   router.with(members.slow, group => {
@@ -106,14 +105,6 @@ fn reset_password(editor: Editor, request: Request, id: Str, new: NewPassword) -
   database.write(request, editor, (state, tx) => {
     _ = error.found(state.testers.get(id))
     members.set_password(edit tx, id, password, members.as_staff(editor), database)
-    http.empty(204)
-  })
-}
-
-fn take_back(editor: Editor, request: Request, id: Str, puzzle: Str) -> Response {
-  database.write(request, editor, (state, _) => {
-    _ = error.found(state.testers.get(id))
-    desk.take_back(edit state, id, puzzle)
     http.empty(204)
   })
 }

@@ -18,6 +18,7 @@ import ./puzzles
 import ./running_order
 import ./solving
 import ./state { database, editor_role, State }
+import ./taking_back
 
 // A stored solution can only be read with the editor's credentials in hand.
 claim never uses private_rows.read_as except [access.show_to_editor]
@@ -40,6 +41,7 @@ fn add_routes(edit router: http.Router<Text>) {
   puzzles.add_routes(edit router)
   running_order.add_routes(edit router)
   solving.add_routes(edit router)
+  taking_back.add_routes(edit router)
   router.health("/healthz", () => true)
 }
 
