@@ -67,21 +67,22 @@ fn change_password(caller: SignedIn<Text>, request: Request, sent: PasswordChang
 }
 
 data NewTester is Json { name: Text, password: Text }
-
-// Only the roster has `holding`, which is a puzzle's id or null.
-data TesterView { id: Text, name: Text, dismissed: Bool = false, holding: Text?? = none }
-TesterView is Json { writes_null = true }
+data AddedTester is Json { id: Text, name: Text, dismissed: Bool }
 
 fn add_tester(editor: Editor, request: Request, new: NewTester) -> Response {
   password = members.hash_password(new.password, database)
   database.write(request, editor, (state, tx) => {
     member = members.add_account(edit tx, new.name, password, database)
     state.testers.insert(member.id, Tester { name: member.name })
-    Created(TesterView { id: member.id, name: member.name }).respond()
+    Created(AddedTester { id: member.id, name: member.name, dismissed: false }).respond()
   })
 }
 
-data Roster is Json { testers: List<TesterView> }
+data Roster is Json { testers: List<ListedTester> }
+
+// `holding` is the id of the puzzle that they're working on.
+data ListedTester { id: Text, name: Text, dismissed: Bool, holding: Text? }
+ListedTester is Json { writes_null = true }
 
 fn list_testers(_: Editor, request: Request) -> Roster {
   rows = database.read(request, state => {
@@ -91,7 +92,7 @@ fn list_testers(_: Editor, request: Request) -> Roster {
   accounts = database.members()
   testers = rows.map(((id, tester, held)) => {
     account = accounts.get(id) else panic("accounts are never removed")
-    TesterView { id, name: tester.name, dismissed: account.disabled, holding: some(held) }
+    ListedTester { id, name: tester.name, dismissed: account.disabled, holding: held }
   })
 
   Roster { testers: testers.sorted_by(tester => tester.name[..]) }

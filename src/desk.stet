@@ -150,7 +150,7 @@ pub fn take_answer(
     (state.ambiguities.row(asked.fingerprint) is not none) == (was_marked or (result and differs))
   }
 
-  key = key_of_open_claim(state, tester_id, puzzle_id)
+  key = key_of_open_claim(state, tester_id, puzzle_id, :tester)
   puzzle = state.puzzle(puzzle_id)
 
   // An answer of the wrong shape is a slip in sending it, so the tester may try again.
@@ -179,7 +179,7 @@ pub fn give_up(edit state: State, tester_id: Str, puzzle_id: Str) {
     identical(state, old state)
   }
 
-  key = key_of_open_claim(state, tester_id, puzzle_id)
+  key = key_of_open_claim(state, tester_id, puzzle_id, :tester)
   state.save_assignment(key, Assignment { puzzle_id, outcome: :gave_up })
 }
 
@@ -205,15 +205,23 @@ pub fn take_back(edit state: State, tester_id: Str, puzzle_id: Str) {
     and identical(state.ambiguities, (old state).ambiguities)
     and state.easy_setting == (old state).easy_setting
 
-  key = key_of_open_claim(state, tester_id, puzzle_id) catch error.Error { status: 409, .. } {
-    fail error.conflict("they've already returned this puzzle", code: "already_returned")
-  }
-
+  key = key_of_open_claim(state, tester_id, puzzle_id, :editor)
   state.save_assignment(key, Assignment { puzzle_id, outcome: :taken_back })
 }
 
+// Who is ending a claim, and what they're told if it's too late.
+table Caller | too_late: error.Sentence {
+  tester     | "you've already returned this puzzle"
+  editor     | "they've already returned this puzzle"
+}
+
 // A puzzle that this tester was never given, or that was taken back, gets 404.
-fn key_of_open_claim(state: State, tester_id: Str, puzzle_id: Str) -> AssignmentKey {
+fn key_of_open_claim(
+  state: State,
+  tester_id: Str,
+  puzzle_id: Str,
+  caller: Caller,
+) -> AssignmentKey {
   key: AssignmentKey = (tester_id, error.found(state.puzzles.get(puzzle_id)).fingerprint)
   assignment = error.found(state.assignments.get(key))
   if assignment.puzzle_id != puzzle_id or assignment.outcome is :taken_back {
@@ -221,7 +229,7 @@ fn key_of_open_claim(state: State, tester_id: Str, puzzle_id: Str) -> Assignment
   }
 
   if assignment.outcome is not :open {
-    fail error.conflict("you've already returned this puzzle", code: "already_returned")
+    fail error.conflict(caller.too_late, code: "already_returned")
   }
 
   key
