@@ -1,6 +1,6 @@
 // The testers' routes. A tester is shown a grid but not its title, which might hint at how hard it
 // is.
-part privacy
+part proofs/privacy
 
 import error
 import json { Json }
@@ -44,7 +44,8 @@ fn give_up(caller: SignedIn<Text>, request: Request, id: Str) -> Response {
 }
 
 // ## The replies
-// The proof in privacy.stet is about these and not the handlers, so put any new logic here.
+// The proof in proofs/privacy.stet is about these and not the handlers, so put any new logic here.
+// It covers every route above but `POST /claims`.
 
 data Sheet is Json { id: Text, clues: Rows, regions: List<Region> }
 
@@ -63,7 +64,30 @@ fn in_reading_order(regions: [Region]) -> List<Region> {
   regions.map(cells => cells.sorted()).sorted()
 }
 
-// A repeated claim gets the reply that was saved, which an earlier release may have left unsorted.
+fn current_sheet(state: State, user_id: Str) -> Sheet {
+  access.require_tester(state, user_id)
+  sheet(state, error.found(desk.open_claim(state, user_id)))
+}
+
+// This doesn't say whether the answer was the editor's, since that would tell of her solution.
+data AnswerReply is Json { valid: Bool }
+
+fn reply_to_answer(edit state: State, user_id: Str, id: Str, sent: Returned) -> Response {
+  access.require_tester(state, user_id)
+  valid = desk.take_answer(edit state, user_id, id, sent.answer, sent.minutes)
+  http.json_of(200, AnswerReply { valid })
+}
+
+fn reply_to_give_up(edit state: State, user_id: Str, id: Str) -> Response {
+  access.require_tester(state, user_id)
+  desk.give_up(edit state, user_id, id)
+  http.empty(204)
+}
+
+// ## Replies that an earlier release saved
+// The privacy proof doesn't reach this, so it's only tested.
+
+// A repeated claim gets the reply that was saved, whose regions may not have been sorted.
 fn with_sorted_regions(take reply: Response) -> Response {
   saved = json.try_decode<Sheet>(reply.bytes()?.utf8() else return reply) else return reply
   regions = in_reading_order(saved.regions)
@@ -74,26 +98,6 @@ fn with_sorted_regions(take reply: Response) -> Response {
   }
 
   sorted
-}
-
-fn current_sheet(state: State, user_id: Str) -> Sheet {
-  access.require_tester(state, user_id)
-  sheet(state, error.found(desk.open_claim(state, user_id)))
-}
-
-// This doesn't say whether the answer was the editor's, since that would tell of her solution.
-data Verdict is Json { valid: Bool }
-
-fn reply_to_answer(edit state: State, user_id: Str, id: Str, sent: Returned) -> Response {
-  access.require_tester(state, user_id)
-  valid = desk.take_answer(edit state, user_id, id, sent.answer, sent.minutes)
-  http.json_of(200, Verdict { valid })
-}
-
-fn reply_to_give_up(edit state: State, user_id: Str, id: Str) -> Response {
-  access.require_tester(state, user_id)
-  desk.give_up(edit state, user_id, id)
-  http.empty(204)
 }
 
 // ## Terms for the claims
