@@ -1,7 +1,7 @@
 // Which puzzle a tester should get next.
 
-// With this many shared puzzles, a median outvotes one bad day.
-pub const wanted_shared_puzzles = 3
+// Until a tester shares this many puzzles, they're steered to ones that others have solved.
+const wanted_shared_puzzles = 3
 
 // A puzzle that this tester may be given.
 pub data Offer {
@@ -36,20 +36,32 @@ pub fn choose(offers: [Offer], shared_puzzles: Int) -> Offer? {
   offers.min_by(offer => (priority(offer, shared_puzzles), offer.handed_out, offer.solves))
 }
 
+// Why a puzzle is wanted, from the most wanted to the least.
+type Rank =
+  | joins_groups
+  | can_be_shared
+  | fresh
+  | in_doubt
+  | in_doubt_but_held
+  | ordinary
+  | spare_copy
+
 // Lower comes first. The second number only orders puzzles that are in doubt.
 fn priority(offer: Offer, shared_puzzles: Int) -> (Int, Int) {
-  if offer.joins_groups() { return (0, 0) }
+  if offer.joins_groups() { return ranked(:joins_groups) }
   if shared_puzzles < wanted_shared_puzzles {
-    if offer.solves > 0 { return (1, 0) }
+    if offer.solves > 0 { return ranked(:can_be_shared) }
 
     // A tester gets a grid only once, so this would cost them the copy that they could share.
-    return (if offer.is_spare_copy { 3 } else { 2 }, 0)
+    return ranked(if offer.is_spare_copy { :spare_copy } else { :ordinary })
   }
 
-  if offer.handed_out == 0 { return (1, 0) }
-  lead = offer.lead_in_doubt else return (4, 0)
-  (if offer.is_held { 3 } else { 2 }, -lead)
+  if offer.handed_out == 0 { return ranked(:fresh) }
+  lead = offer.lead_in_doubt else return ranked(:ordinary)
+  ranked(if offer.is_held { :in_doubt_but_held } else { :in_doubt }, lead)
 }
+
+fn ranked(rank: Rank, lead: Int = 0) -> (Int, Int) { (Int(rank), -lead) }
 
 // A fresh puzzle beats any other, and one in doubt beats one that isn't. Of two in doubt, one that
 // nobody is holding wins, and then the higher lead.

@@ -96,13 +96,14 @@ pub fn report(state: State, setting: EasySetting) -> Report {
   claim result.short_by
     == max(setting.places - votes.grid_count(state, result.easy.map(puzzle => puzzle.id)), 0)
 
-  // An easy puzzle has three different measured testers who solved it within the limit.
+  // Three different testers, who each share three puzzles, solved an easy one within the limit.
+  // That they're measured too is only tested.
   claim if state.has_own_keys() {
     gathered = results.gather(state)
     found = chains.find_groups(gathered.solvers)
     at_pace = votes.at_her_pace(found, setting.yardstick_id)
     voters = votes.measured_testers(gathered, found, at_pace, setting.yardstick_id)
-    votes.are_measured(state, voters) and every puzzle in result.easy {
+    votes.each_shares_three(state, voters) and every puzzle in result.easy {
       voters.count(voter => voter.solved_within(puzzle.id, setting.minutes)) >= 3
     }
   }

@@ -1,7 +1,11 @@
 // Which puzzles are safely easy. Results count as votes, and nothing is stored, so a verdict always
 // follows the present results and setting.
+//
+// Two rules are easy to confuse. A tester *shares three* if someone else has solved three of the
+// puzzles that they have. They're *measured*, and so their times vote, only if the yardstick shares
+// three and three chains join them to her. So whoever is measured shares three, but not the
+// reverse.
 import ./chains { Group, Solver }
-import ./choosing { wanted_shared_puzzles }
 import ./grading { Conversion, Hundredths, Paced }
 import ./results { has_solved, Results, solve_count }
 import ./state { EasySetting, Minutes, State }
@@ -81,7 +85,7 @@ pub fn leads_in_doubt(state: State, so_far: Results, groups: [Group]) -> Map<Tex
   setting = state.easy_setting else return Map()
 
   // The paces take a while to fit, and decide nothing until she's measured.
-  is_measured = so_far.shared_puzzles(setting.yardstick_id) >= wanted_shared_puzzles
+  is_measured = shares_three(so_far, setting.yardstick_id)
   paced = if is_measured { at_her_pace(groups, setting.yardstick_id) } else { Paced {} }
   counted = count(state, so_far, groups, paced, setting)
   var leads = Map<Text, Int>(), easy_ids = List<Text>()
@@ -95,6 +99,8 @@ pub fn leads_in_doubt(state: State, so_far: Results, groups: [Group]) -> Map<Tex
 
   if short_by(state, setting, easy_ids) > 0 { leads } else { Map() }
 }
+
+fn shares_three(so_far: Results, tester_id: Str) -> Bool { so_far.shared_puzzles(tester_id) >= 3 }
 
 // A measured tester, and how to put their times at the yardstick's pace.
 pub data Voter { solver: Solver, conversion: Conversion }
@@ -129,7 +135,7 @@ pub fn measured_testers(
       }
   }
 
-  if so_far.shared_puzzles(yardstick_id) < wanted_shared_puzzles { return [] }
+  if not shares_three(so_far, yardstick_id) { return [] }
   (group, at) = chains.find_tester(groups, yardstick_id) else panic("every solver is in a group")
   joined = three_chains.joined_to(group, at)
   so_far.solvers.filter_map(solver => {
@@ -137,7 +143,7 @@ pub fn measured_testers(
     if not joined.has(solver.id) { return none }
 
     // Three chains imply this, but that's only tested, and the claims rest on it.
-    if so_far.shared_puzzles(solver.id) < wanted_shared_puzzles { return none }
+    if not shares_three(so_far, solver.id) { return none }
     Voter { solver, conversion }
   })
 }
@@ -162,7 +168,7 @@ pub spec fn grid_count(state: State, ids: [Text]) -> Int {
 }
 
 // They're different testers, with their stored times, and each shares three solved puzzles.
-pub spec fn are_measured(state: State, voters: [Voter]) -> Bool {
+pub spec fn each_shares_three(state: State, voters: [Voter]) -> Bool {
   are_on_record(state, voters) and every voter in voters {
     voter.solver.times.count((id, _) => solve_count(state, id) > 1) >= 3
   }
