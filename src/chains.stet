@@ -39,6 +39,19 @@ fn Group.admit(edit self, solver: Solver) -> Bool {
   true
 }
 
+// A solve, by the puzzle's position in its group's `puzzles`.
+pub data Solve { puzzle: Size, minutes: Minutes }
+
+// Each solver's solves, in the order of `solvers`.
+pub fn Group.numbered_solves(self) -> List<List<Solve>> {
+  var positions = Map<Text, Size>()
+  for at, id in @puzzles.keys() { positions[id] = at }
+  @solvers.map(solver => solver.times.map((id, minutes) => Solve {
+    puzzle: positions.get(id) else panic("a group has all of its solvers' puzzles"),
+    minutes,
+  }))
+}
+
 // Splits the solvers into as few groups as their shared puzzles allow.
 //
 // A group starts from its busiest solver, and always takes next whoever shares most with it.

@@ -155,7 +155,7 @@ fn in_order(
       copy_of: state.copy_of(id, stored),
       in_favor: cast.in_favor,
       against: cast.against,
-      minutes: paced.minutes.get(id),
+      minutes: paced.minutes_for(id),
     })
   }
 

@@ -28,34 +28,20 @@ pub fn amount_of(score: Score) -> Hundredths? {
   Hundredths.units(hundredths)
 }
 
-// `difficulty` is the minutes that the group's median tester would take, by puzzle id. `slowness`
-// is how many times as long as that each of the group's solvers takes, in their order.
+// A group's grades at some pace. `difficulty` is the minutes that a puzzle takes at that pace, by
+// id. `slowness` is how many times as long as that each of the group's solvers takes, in their
+// order.
 pub data Grades { difficulty: Map<Text, Score>, slowness: List<Score> }
 
 pub fn Grades.difficulty_of(self, puzzle_id: Str) -> Score {
   @difficulty.get(puzzle_id) else panic("that puzzle is in another group")
 }
 
-// One solve, by the puzzle's position among its group's.
-data Reading { puzzle: Size, time: Score }
-
+// The grades at the pace of the group's median tester.
 pub fn grade(group: Group) -> Grades {
   claim every id: Text { result.difficulty.has(id) == group.puzzles.has(id) }
 
-  ids = group.puzzles.keys()
-  readings = readings_of(group, _ => 1)
-  fitted = fit_slowness(readings, ids.size)
-  typical = median(fitted)
-  slowness = fitted.map(score => score - typical)
-
-  var difficulty = Map<Text, Score>()
-  for at, times in adjusted_times(readings, slowness, ids.size) {
-    invariant every id: Text { difficulty.has(id) == ids[..at].has(id) }
-
-    difficulty[ids[at]] = median(times)
-  }
-
-  Grades { difficulty, slowness }
+  fit(group, _ => 1, slowness => median(slowness))
 }
 
 // Turns one tester's times into what another would have taken.
@@ -68,36 +54,31 @@ pub fn Conversion.apply(self, minutes: Minutes) -> Hundredths? {
 
 // Scores are rounded, so an exact half of a hundredth may come out a few billionths short. This is
 // enough to make that up, and only a tenth of a hundredth at the longest time that can be returned.
-const shortfall = 10
+const rounding_allowance = 10
 
-fn rounded_half_up(score: Score) -> Hundredths? { amount_of(score + shortfall) }
+fn rounded_half_up(score: Score) -> Hundredths? { amount_of(score + rounding_allowance) }
 
 // A group at one solver's pace: how to convert each solver's times, and each puzzle's grade, by id.
-// A grade that's too large to write is left out.
-pub data Paced {
-  conversions: Map<Text, Conversion> = Map(),
-  minutes: Map<Text, Hundredths> = Map(),
+pub data Paced { conversions: Map<Text, Conversion> = Map(), difficulty: Map<Text, Score> = Map() }
+
+// Returns none if the puzzle is in another group, or its grade is too large to write.
+pub fn Paced.minutes_for(self, puzzle_id: Str) -> Hundredths? {
+  rounded_half_up(try @difficulty.get(puzzle_id))
 }
 
 // Puts the group at the pace of the solver at this position.
 //
-// This is the same fit as in `grade`, but with each solver's times in units of their first. So
-// multiplying those times changes nothing that the fit is given, and can't even tip a rounding.
+// Each solver's times are taken in units of their first. So multiplying those times changes nothing
+// that the fit is given, and can't even tip a rounding.
 pub fn at_pace_of(group: Group, yardstick: Size) -> Paced {
-  (ids, readings) = (group.puzzles.keys(), readings_of(group, first_time))
-  slowness = fit_slowness(readings, ids.size)
-  own_pace = slowness[yardstick] + score_of(first_time(group.solvers[yardstick]))
+  own_unit = score_of(first_time(group.solvers[yardstick]))
+  grades = fit(group, first_time, slowness => slowness[yardstick] + own_unit)
   var conversions = Map<Text, Conversion>()
   for at, solver in group.solvers {
-    conversions[solver.id] = Conversion { unit: first_time(solver), shift: own_pace - slowness[at] }
+    conversions[solver.id] = Conversion { unit: first_time(solver), shift: -grades.slowness[at] }
   }
 
-  var minutes = Map<Text, Hundredths>()
-  for at, times in adjusted_times(readings, slowness, ids.size) {
-    if rounded_half_up(median(times) + own_pace) is some(amount) { minutes[ids[at]] = amount }
-  }
-
-  Paced { conversions, minutes }
+  Paced { conversions, difficulty: grades.difficulty }
 }
 
 fn first_time(solver: Solver) -> Minutes {
@@ -105,17 +86,33 @@ fn first_time(solver: Solver) -> Minutes {
   panic("a solver has solved something")
 }
 
-// Each solver's readings, in the unit that's given for them.
-fn readings_of(group: Group, unit_for: fn(Solver) -> Minutes) -> List<List<Reading>> {
-  var positions = Map<Text, Size>()
-  for at, id in group.puzzles.keys() { positions[id] = at }
-  group.solvers.map(solver => {
-    unit = unit_for(solver)
-    solver.times.map((id, minutes) => Reading {
-      puzzle: positions.get(id) else panic("a group has all of its solvers' puzzles"),
-      time: score_of(minutes, unit),
-    })
-  })
+// One solve, by the puzzle's position among its group's.
+data Reading { puzzle: Size, time: Score }
+
+// Grades the group with each solver's times, and so their slowness, in the unit that's given for
+// them. The times only say how the solvers compare, so `pace_among` chooses which slowness is 1.
+fn fit(group: Group, unit_for: fn(Solver) -> Minutes, pace_among: fn([Score]) -> Score) -> Grades {
+  claim every id: Text { result.difficulty.has(id) == group.puzzles.has(id) }
+
+  var readings = List<List<Reading>>()
+  for at, solves in group.numbered_solves() {
+    unit = unit_for(group.solvers[at])
+    readings.push(solves.map(it => Reading { puzzle: it.puzzle, time: score_of(it.minutes, unit) }))
+  }
+
+  ids = group.puzzles.keys()
+  fitted = fit_slowness(readings, ids.size)
+  pace = pace_among(fitted)
+  slowness = fitted.map(score => score - pace)
+
+  var difficulty = Map<Text, Score>()
+  for at, times in adjusted_times(readings, slowness, ids.size) {
+    invariant every id: Text { difficulty.has(id) == ids[..at].has(id) }
+
+    difficulty[ids[at]] = median(times)
+  }
+
+  Grades { difficulty, slowness }
 }
 
 // The levels are each solver's speed and then each puzzle's difficulty, so a time is the gap

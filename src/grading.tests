@@ -251,7 +251,7 @@ test "however erratic the times, a grade at a tester's pace is the grade by thei
   for id, difficulty in grades.difficulty {
     score = difficulty + grades.slowness[yardstick]
     expect (amount_of(score - rounding) else panic("too large"))
-      <= (paced.minutes.get(id) else panic("too large"))
+      <= (paced.minutes_for(id) else panic("too large"))
       <= (amount_of(score + rounding) else panic("too large"))
   }
 }

@@ -29,12 +29,10 @@ type Status = unknown | joined | cut_off
 type Web { neighbors: List<List<Size>>, status: List<Status> }
 
 fn Web.new(group: Group) -> Web {
-  var positions = Map<Text, Size>()
-  for at, id in group.puzzles.keys() { positions[id] = group.solvers.size + at }
   var neighbors = List.filled(group.solvers.size + group.puzzles.size, List<Size>())
-  for at, solver in group.solvers {
-    for id, _ in solver.times {
-      puzzle = positions.get(id) else panic("a group has all of its solvers' puzzles")
+  for at, solves in group.numbered_solves() {
+    for solve in solves {
+      puzzle = group.solvers.size + solve.puzzle
       neighbors[at].push(puzzle)
       neighbors[puzzle].push(at)
     }

@@ -90,7 +90,7 @@ pub fn leads_in_doubt(state: State, so_far: Results, groups: [Group]) -> Map<Tex
   counted = count(state, so_far, groups, paced, setting)
   var leads = Map<Text, Int>(), easy_ids = List<Text>()
   for id, votes in counted {
-    match votes.verdict(paced.minutes.get(id), setting.minutes) {
+    match votes.verdict(paced.minutes_for(id), setting.minutes) {
       :easy => easy_ids.push(id)
       :in_doubt => leads[id] = votes.lead()
       :not_easy => {}
