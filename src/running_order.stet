@@ -27,8 +27,7 @@ pub data Ranked {
   id: Text,
   title: Text,
   copy_of: Text?,
-  difficulty: Score = 0,  // `minutes` before it's rounded, which isn't sent
-  minutes: Hundredths?,
+  difficulty: Difficulty,
   solves: Int,
   failures: Int,
   mostly_unsolved: Bool,
@@ -36,7 +35,21 @@ pub data Ranked {
 
 Ranked is Json {
   writes_null = true
-  skip difficulty
+  difficulty as "minutes"
+}
+
+// Puzzles are ordered by the score, and the reply has it rounded to minutes.
+data Difficulty { score: Score }
+
+Difficulty is StandIn {
+  fn stand_in(self) -> Hundredths? {
+    claim result == grading.amount_of(@score)
+
+    grading.amount_of(@score)
+  }
+
+  // A running order is only ever written, and minutes wouldn't give the score back.
+  fn from_stand_in(take _minutes: Hundredths?) -> Difficulty? { none }
 }
 
 data Pace { name: Text, slowness: Hundredths?, solves: Int }
@@ -59,10 +72,6 @@ fn propose(state: State) -> RunningOrder {
   }
 
   claim every group in result.groups { runs_from_gentle_to_hard(group.puzzles) }
-  claim every group in result.groups {
-    every puzzle in group.puzzles { puzzle.minutes == grading.amount_of(puzzle.difficulty) }
-  }
-
   claim if state.has_own_keys() {
     every group in result.groups {
       every puzzle in group.puzzles { has_true_counts(state, puzzle) }
@@ -121,10 +130,6 @@ fn rank_each(state: State, so_far: Results, groups: [Group]) -> List<RankedGroup
     any group in groups { is_ranking_of(ranked, group, state, so_far) }
   }
 
-  claim every group in result {
-    every puzzle in group.puzzles { puzzle.minutes == grading.amount_of(puzzle.difficulty) }
-  }
-
   var found = List<RankedGroup>()
   for done, group in groups {
     invariant if chains.are_apart(groups) {
@@ -136,10 +141,6 @@ fn rank_each(state: State, so_far: Results, groups: [Group]) -> List<RankedGroup
 
     invariant every ranked in found {
       any source in groups { is_ranking_of(ranked, source, state, so_far) }
-    }
-
-    invariant every ranked in found {
-      every puzzle in ranked.puzzles { puzzle.minutes == grading.amount_of(puzzle.difficulty) }
     }
 
     ranked = rank(state, so_far, group)
@@ -179,7 +180,6 @@ fn list_unranked(state: State, so_far: Results) -> List<Unranked> {
 
 fn rank(state: State, so_far: Results, group: Group) -> RankedGroup {
   claim is_ranking_of(result, group, state, so_far)
-  claim every puzzle in result.puzzles { puzzle.minutes == grading.amount_of(puzzle.difficulty) }
 
   grades = grading.grade(group)
   testers = List.filled_by(group.solvers.size, at => Pace {
@@ -197,7 +197,6 @@ fn rank(state: State, so_far: Results, group: Group) -> RankedGroup {
 // The graded puzzles that aren't withdrawn, from gentle to hard.
 pub fn rank_puzzles(state: State, so_far: Results, grades: Grades) -> List<Ranked> {
   claim runs_from_gentle_to_hard(result) and every puzzle in result { shows_tally(puzzle, so_far) }
-  claim every puzzle in result { puzzle.minutes == grading.amount_of(puzzle.difficulty) }
   claim every id: Text {
     result.count(puzzle => puzzle.id == id)
       == if is_in_book(state, id) and grades.difficulty.has(id) { 1 } else { 0 }
@@ -217,17 +216,15 @@ pub fn rank_puzzles(state: State, so_far: Results, grades: Grades) -> List<Ranke
   in_order(puzzles)
 }
 
-fn describe(state: State, so_far: Results, id: Str, difficulty: Score) -> Ranked {
+fn describe(state: State, so_far: Results, id: Str, score: Score) -> Ranked {
   claim result.id == id and shows_tally(result, so_far)
-  claim result.minutes == grading.amount_of(result.difficulty)
 
   (puzzle, tally) = (state.puzzle(id), so_far.tally(id))
   Ranked {
     id,
     title: puzzle.title,
     copy_of: state.copy_of(id, puzzle),
-    difficulty,
-    minutes: grading.amount_of(difficulty),
+    difficulty: Difficulty { score },
     solves: tally.solves,
     failures: tally.failures,
     // Then it isn't easy, however quick the others were. But one failure may be just a slip.
@@ -239,9 +236,9 @@ fn describe(state: State, so_far: Results, id: Str, difficulty: Score) -> Ranked
 fn in_order(puzzles: [Ranked]) -> List<Ranked> {
   claim is_permutation(result, puzzles) and runs_from_gentle_to_hard(result)
 
-  lowest = ties.lowest_of_each(puzzles.map(puzzle => puzzle.difficulty))
+  lowest = ties.lowest_of_each(puzzles.map(puzzle => puzzle.difficulty.score))
   puzzles.sorted_by(puzzle => {
-    grade = lowest.get(puzzle.difficulty) else panic("every score has a lowest")
+    grade = lowest.get(puzzle.difficulty.score) else panic("every score has a lowest")
     (puzzle.mostly_unsolved, grade, puzzle.id[..])
   })
 }
@@ -291,7 +288,8 @@ spec fn runs_from_gentle_to_hard(puzzles: [Ranked]) -> Bool {
 
 spec fn belongs_after(a: Ranked, b: Ranked) -> Bool {
   if a.mostly_unsolved == b.mostly_unsolved {
-    a.difficulty >= b.difficulty + 500 or (a.difficulty >= b.difficulty and a.id > b.id)
+    harder_by = a.difficulty.score - b.difficulty.score
+    harder_by >= 500 or (harder_by >= 0 and a.id > b.id)
   } else {
     a.mostly_unsolved
   }

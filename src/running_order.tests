@@ -10,6 +10,11 @@ fn orders(state: State) -> List<Text> {
   propose(state).groups.map(group => group.puzzles.map(puzzle => puzzle.id).join(""))
 }
 
+// The minutes as they're sent.
+fn Ranked.minutes(self) -> Hundredths? {
+  json.parse(json.encode(self)).at("minutes").decode<Hundredths?>()
+}
+
 test "testers who share no puzzle get separate orders, the longest first" {
   state = state_after([("ann", "a", :solved(5)), ("bo", "b", :solved(9)), ("bo", "c", :solved(7))])
   expect orders(state) == ["cb", "a"]
@@ -75,7 +80,7 @@ test "a puzzle that half of its testers failed goes last, and keeps its minutes"
   expect orders(state) == ["ba"]
   puzzles = propose(state).groups[0].puzzles
   expect puzzles.map(puzzle => puzzle.mostly_unsolved) == [false, true]
-  expect puzzles[1].minutes == some(5)
+  expect puzzles[1].minutes() == some(5)
 }
 
 test "one failure against one solve isn't enough, and nor are two against three" {
@@ -83,6 +88,19 @@ test "one failure against one solve isn't enough, and nor are two against three"
   state = after_some_fail(failures, testers, :gave_up)
   expect orders(state) == ["ab"]
   expect propose(state).groups[0].puzzles.all(puzzle => not puzzle.mostly_unsolved)
+}
+
+// Each tester takes ten million times as long on their second puzzle, which is the next one's
+// first.
+test "minutes that are too large to write are sent as null" {
+  ids: List<Str> = ["a", "b", "c", "d", "e", "f", "g", "h"]
+  var attempts = List<(Str, Str, Outcome)>()
+  for at, name in ids[1..] {
+    attempts.extend([(name, ids[at], Outcome.solved(0.01)), (name, ids[at + 1], :solved(100_000))])
+  }
+
+  hardest = propose(state_after(attempts, ids)).groups[0].puzzles[7]
+  expect hardest.id == "h" and json.encode(hardest).contains(`"minutes":null`)
 }
 
 test "puzzles that tie stay in order of upload" {
@@ -138,12 +156,13 @@ test "the reply's minutes, titles, testers and reasons agree with the attempts" 
   expect order.groups.map(group => -group.puzzles.size).is_sorted()
   for group in order.groups {
     expect not group.puzzles.is_empty() and group.puzzles.all(puzzle => puzzle.title == puzzle.id)
-    shown =
-      group.puzzles.map(puzzle => (puzzle.mostly_unsolved, puzzle.minutes else panic("too large")))
+    shown = group.puzzles.map(
+      puzzle => (puzzle.mostly_unsolved, puzzle.minutes() else panic("too large"))
+    )
     for at in 1..shown.size {
       (a, b) = (group.puzzles[at - 1], group.puzzles[at])
       expect shown[at - 1] <= shown[at]
-        or ((a.difficulty - b.difficulty).abs() < 500 and a.id < b.id)
+        or ((a.difficulty.score - b.difficulty.score).abs() < 500 and a.id < b.id)
     }
 
     linked = linked_testers(solves, group.puzzles[0].id)
