@@ -88,18 +88,17 @@ fn best_for(state: State, tester_id: Str, puzzle_ids: [Text]) -> Text? {
   claim if result is some(id) { puzzle_ids.has(id) } else { puzzle_ids.is_empty() }
 
   so_far = results.gather(state)
-  groups = chains.find_groups(so_far.solvers)
-  own_group = groups.first_where(group => group.solvers.any(solver => solver.id == tester_id))
+  own_place = chains.find_tester(so_far.groups, tester_id)
   tried = puzzle_ids.filter(id => so_far.tally(id).handed_out() > 0)
   tried_grids = Set.of(tried.map(id => state.puzzle(id).fingerprint))
-  leads = votes.leads_in_doubt(state, so_far, groups)
+  leads = votes.leads_in_doubt(state, so_far)
   offers = puzzle_ids.map(puzzle_id => {
     tally = so_far.tally(puzzle_id)
     Offer {
       puzzle_id,
       handed_out: tally.handed_out(),
       solves: tally.solves,
-      is_in_own_group: own_group is some(group) and group.puzzles.has(puzzle_id),
+      is_in_own_group: own_place is some((group, _)) and group.puzzles.has(puzzle_id),
       is_spare_copy: tally.handed_out() == 0
         and tried_grids.has(state.puzzle(puzzle_id).fingerprint),
       is_held: tally.open > 0,

@@ -13,7 +13,7 @@ fn solve(edit state: State, tester_id: Str, puzzle_id: Str) {
   expect take_answer(edit state, tester_id, puzzle_id, rows(solution), 10)
 }
 
-fn group_count(state: State) -> Int { chains.find_groups(results.gather(state).solvers).size }
+fn group_count(state: State) -> Int { results.gather(state).groups.size }
 
 test "testers who start together get different puzzles, and their next ones link them all" {
   var state = desk_with([1, 2, 3, 4, 5, 6, 7, 8, 9], 4)

@@ -1,7 +1,6 @@
 // Tests of the easy section on drawn desks. Its scenes are in easy_section.tests.
 import error
 import random
-import ./chains
 import ./desk
 import ./easy_model { Model, places_left }
 import ./easy_section { report, Report }
@@ -9,7 +8,7 @@ import ./histories { assign, meet_fate, put_puzzle, put_tester, state_after }
 import ./results
 import ./samples { first_cells }
 import ./state { Assignment, EasySetting, Minutes, Outcome, State }
-import ./votes { Verdict }
+import ./votes { Panel, Verdict }
 
 // The model needs the testers' ids to differ from the puzzles'.
 const tester_ids: [Str] = ["a", "b", "c", "d", "e", "f", "g", "h", "i", "j", "k", "l"]
@@ -87,8 +86,7 @@ test "a tester is measured exactly when no two solves are all that join them to 
   var rng = random.new(seed)
   state = team_desk(edit rng, (_, _) => 500)
   so_far = results.gather(state)
-  groups = chains.find_groups(so_far.solvers)
-  voters = votes.measured_testers(so_far, groups, votes.at_her_pace(groups, "a"), "a")
+  voters = Panel(so_far, EasySetting { yardstick_id: "a", minutes: 5, places: 1 }).voters
   expected = Model(state).measured("a").keys().filter(id => state.testers.has(id))
   expect voters.map(voter => voter.solver.id).sorted() == expected.sorted()
 }

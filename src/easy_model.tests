@@ -1,6 +1,5 @@
 // A slow model of the votes, and of who gets what. It's written from README's rules, so it takes
 // only the grades from the code, and must never call votes.stet or choosing.stet.
-import ./chains
 import ./grading
 import ./results
 import ./state { EasySetting, Outcome, State }
@@ -60,7 +59,7 @@ pub fn Model.measured(self, yardstick_id: Str) -> Set<Text> {
 // rounded.
 fn grades_in(state: State) -> Map<Text, F64> {
   var scores = Map<Text, Int>()
-  for group in chains.find_groups(results.gather(state).solvers) {
+  for group in results.gather(state).groups {
     grades = grading.grade(group)
     for at, score in grades.slowness { scores[group.solvers[at].id] = score }
     for id, score in grades.difficulty { scores[id] = score }

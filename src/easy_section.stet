@@ -5,11 +5,11 @@ import server/http { Request, Response }
 import server/verbs { Verbs }
 import ./access { Editor }
 import ./chains { Group }
-import ./grading { Hundredths, Paced }
+import ./grading { Hundredths }
 import ./results { failure_count, Results, solve_count }
 import ./running_order
 import ./state { database, EasySetting, Minutes, Places, State }
-import ./votes { Verdict, Votes }
+import ./votes { Panel, Standing }
 
 pub fn add_routes(edit router: http.Router<Text>) {
   router.read("GET /easy-section", show)
@@ -65,10 +65,6 @@ Judged is Json {
   in_favor as "for"
 }
 
-fn Judged.verdict(self, limit: Minutes) -> Verdict {
-  Votes { in_favor: @in_favor, against: @against }.verdict(@minutes, limit)
-}
-
 pub fn report(state: State, setting: EasySetting) -> Report {
   claim every id: Text {
     times_listed(result.easy, id)
@@ -100,9 +96,7 @@ pub fn report(state: State, setting: EasySetting) -> Report {
   // That they're measured too is only tested.
   claim if state.has_own_keys() {
     gathered = results.gather(state)
-    found = chains.find_groups(gathered.solvers)
-    at_pace = votes.at_her_pace(found, setting.yardstick_id)
-    voters = votes.measured_testers(gathered, found, at_pace, setting.yardstick_id)
+    voters = Panel(gathered, setting).voters
     votes.each_shares_three(state, voters) and every puzzle in result.easy {
       voters.count(voter => voter.solved_within(puzzle.id, setting.minutes)) >= 3
     }
@@ -116,71 +110,60 @@ pub fn report(state: State, setting: EasySetting) -> Report {
   }
 
   so_far = results.gather(state)
-  groups = chains.find_groups(so_far.solvers)
-  paced = votes.at_her_pace(groups, setting.yardstick_id)
-  counted = votes.count(state, so_far, groups, paced, setting)
-  puzzles =
-    in_order(state, counted, paced, positions_for(state, so_far, groups, setting.yardstick_id))
-  proof each_is_in_one_list(puzzles, setting.minutes)
-  easy = with_verdict(puzzles, :easy, setting.minutes)
+  panel = Panel(so_far, setting)
+  verdicts = panel.judge(state)
+  positions = if panel.group is some(group) { positions_in(state, so_far, group) } else { Map() }
+  easy = in_order(state, verdicts.easy, positions)
+  proof votes.grids_ignore_order(state, easy.map(it => it.id), verdicts.easy.map(it => it.id))
+  prove if state.has_own_keys() { votes.each_shares_three(state, panel.voters) }
+  prove every puzzle in easy {
+    panel.voters.count(voter => voter.solved_within(puzzle.id, setting.minutes)) >= 3
+  }
+
+  prove identical(Panel(so_far, setting).voters, panel.voters)
   Report {
     tester: setting.yardstick_id,
     minutes: setting.minutes,
     places: setting.places,
-    short_by: votes.short_by(state, setting, easy.map(puzzle => puzzle.id)),
+    short_by: verdicts.short_by,
     easy,
-    in_doubt: with_verdict(puzzles, :in_doubt, setting.minutes),
-    not_easy: with_verdict(puzzles, :not_easy, setting.minutes),
+    in_doubt: in_order(state, verdicts.in_doubt, positions),
+    not_easy: in_order(state, verdicts.not_easy, positions),
   }
 }
 
-fn in_order(
-  state: State,
-  counted: Map<Text, Votes>,
-  paced: Paced,
-  positions: Map<Text, Size>,
-) -> List<Judged> {
-  claim every id: Text {
-    times_listed(result, id) == if counted.has(id) { 1 } else { 0 }
-  }
-
-  claim every puzzle in result { shows_votes(puzzle, counted) }
-
-  var by_upload = List<Judged>()
-  for id, cast in counted {
-    stored = state.puzzle(id)
-    by_upload.push(Judged {
-      id,
-      title: stored.title,
-      copy_of: state.copy_of(id, stored),
-      in_favor: cast.in_favor,
-      against: cast.against,
-      minutes: paced.minutes_for(id),
-    })
-  }
-
-  // The sort is stable, so those outside her group follow in order of upload.
-  by_upload.sorted_by(puzzle => positions.get(puzzle.id) else positions.size)
-}
-
-fn with_verdict(puzzles: [Judged], verdict: Verdict, limit: Minutes) -> List<Judged> {
-  puzzles.filter(puzzle => puzzle.verdict(limit) == verdict)
-}
-
-// Each puzzle's position in the running order, by id. This has just those of the yardstick's group.
-fn positions_for(
-  state: State,
-  so_far: Results,
-  groups: [Group],
-  yardstick_id: Str,
-) -> Map<Text, Size> {
+// Each of the group's puzzles' position in the running order, by id.
+fn positions_in(state: State, so_far: Results, group: Group) -> Map<Text, Size> {
   var positions = Map<Text, Size>()
-  (group, _) = chains.find_tester(groups, yardstick_id) else return positions
   for at, puzzle in running_order.rank_puzzles(state, so_far, grading.grade(group)) {
     positions[puzzle.id] = at
   }
 
   positions
+}
+
+// The sort is stable, so puzzles with no position follow in order of upload.
+fn in_order(state: State, puzzles: [Standing], positions: Map<Text, Size>) -> List<Judged> {
+  claim every id: Text { times_listed(result, id) == votes.times_in(puzzles, id) }
+  claim every shown in result {
+    any puzzle in puzzles { shows(shown, puzzle) }
+  }
+
+  puzzles
+    .map(puzzle => describe(state, puzzle))
+    .sorted_by(puzzle => positions.get(puzzle.id) else positions.size)
+}
+
+fn describe(state: State, puzzle: Standing) -> Judged {
+  stored = state.puzzle(puzzle.id)
+  Judged {
+    id: puzzle.id,
+    title: stored.title,
+    copy_of: state.copy_of(puzzle.id, stored),
+    in_favor: puzzle.votes.in_favor,
+    against: puzzle.votes.against,
+    minutes: puzzle.minutes,
+  }
 }
 
 // ## Terms for the claims
@@ -191,17 +174,9 @@ spec fn is_shown_within(puzzle: Judged, limit: Minutes) -> Bool {
   puzzle.minutes is some(shown) and shown.units <= limit.units
 }
 
-spec fn shows_votes(puzzle: Judged, counted: Map<Text, Votes>) -> Bool {
-  counted.get(puzzle.id) is some(cast)
-    and cast.in_favor == puzzle.in_favor
-    and cast.against == puzzle.against
-}
-
-proof fn each_is_in_one_list(puzzles: [Judged], limit: Minutes) {
-  claim every id: Text {
-    times_listed(with_verdict(puzzles, :easy, limit), id)
-        + times_listed(with_verdict(puzzles, :in_doubt, limit), id)
-        + times_listed(with_verdict(puzzles, :not_easy, limit), id)
-      == times_listed(puzzles, id)
-  }
+spec fn shows(shown: Judged, puzzle: Standing) -> Bool {
+  shown.id == puzzle.id
+    and shown.in_favor == puzzle.votes.in_favor
+    and shown.against == puzzle.votes.against
+    and shown.minutes == puzzle.minutes
 }

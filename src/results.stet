@@ -1,5 +1,5 @@
 // What the testers' results add up to so far. Choosing and grading both start from this.
-import ./chains { Solver }
+import ./chains { Group, Solver }
 import ./state { Minutes, Outcome, State }
 
 // How the attempts at one puzzle have gone. A wrong answer and giving up are both failures, and
@@ -8,7 +8,14 @@ pub data Tally { open: Int = 0, solves: Int = 0, failures: Int = 0 }
 
 pub fn Tally.handed_out(self) -> Int { @open + @solves + @failures }
 
-pub type Results { pub readonly solvers: List<Solver>, tallies: Map<Text, Tally> }
+pub type Results {
+  pub readonly solvers: List<Solver>,
+  pub readonly groups: List<Group>,
+  tallies: Map<Text, Tally>,
+}
+  // The groups are those of these solvers.
+  claim chains.are_apart(@groups) and chains.come_from(@groups, @solvers)
+  claim every solver in @solvers { chains.is_in_a_group(@groups, solver) }
 
 pub fn Results.tally(self, puzzle_id: Str) -> Tally { @tallies.get(puzzle_id) else Tally {} }
 
@@ -62,7 +69,7 @@ pub fn gather(state: State) -> Results {
     if not times.is_empty() { solvers.push(Solver { id: tester_id, times }) }
   }
 
-  Results { solvers, tallies }
+  Results { groups: chains.find_groups(solvers), solvers, tallies }
 }
 
 // Adds one tester's attempts to the tallies, and returns their times.

@@ -111,32 +111,28 @@ fn propose(state: State) -> RunningOrder {
   }
 
   so_far = results.gather(state)
-  groups = chains.find_groups(so_far.solvers)
-  ranked = rank_each(state, so_far, groups)
-  proof groups_have_the_solved(state, so_far.solvers, groups)
-  proof rankings_follow_the_chains(state, so_far, groups, ranked)
+  ranked = rank_each(state, so_far)
+  proof groups_have_the_solved(state, so_far.solvers, so_far.groups)
+  proof rankings_follow_the_chains(state, so_far, so_far.groups, ranked)
   RunningOrder { groups: ranked, unranked: list_unranked(state, so_far) }
 }
 
-fn rank_each(state: State, so_far: Results, groups: [Group]) -> List<RankedGroup> {
-  claim if chains.are_apart(groups) {
-    every id: Text {
-      times_ranked(result, id)
-        == if is_in_book(state, id) and chains.is_grouped(groups, id) { 1 } else { 0 }
-    }
+fn rank_each(state: State, so_far: Results) -> List<RankedGroup> {
+  claim every id: Text {
+    times_ranked(result, id)
+      == if is_in_book(state, id) and chains.is_grouped(so_far.groups, id) { 1 } else { 0 }
   }
 
   claim every ranked in result {
-    any group in groups { is_ranking_of(ranked, group, state, so_far) }
+    any group in so_far.groups { is_ranking_of(ranked, group, state, so_far) }
   }
 
+  groups = so_far.groups
   var found = List<RankedGroup>()
   for done, group in groups {
-    invariant if chains.are_apart(groups) {
-      every id: Text {
-        times_ranked(found, id)
-          == if is_in_book(state, id) and chains.is_grouped(groups[..done], id) { 1 } else { 0 }
-      }
+    invariant every id: Text {
+      times_ranked(found, id)
+        == if is_in_book(state, id) and chains.is_grouped(groups[..done], id) { 1 } else { 0 }
     }
 
     invariant every ranked in found {

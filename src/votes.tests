@@ -22,9 +22,9 @@ fn after_solves(rows: [(Str, List<Hundredths>)], more: [(Str, Str, Outcome)] = [
 fn tally_of(state: State, yardstick_id: Str, minutes: Minutes) -> Text {
   so_far = results.gather(state)
   setting = EasySetting { yardstick_id, minutes, places: 1 }
-  groups = chains.find_groups(so_far.solvers)
-  count(state, so_far, groups, at_her_pace(groups, yardstick_id), setting)
-    .filter_map((id, votes) => {
+  Panel(so_far, setting)
+    .count(state)
+    .filter_map((Standing { id, votes, .. }) => {
       if votes.in_favor + votes.against == 0 { return none }
       "{id}+{votes.in_favor}-{votes.against}"
     })
