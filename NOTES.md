@@ -30,31 +30,25 @@
 ## Other rules
 - There is one desk, and only the editor creates accounts, since someone with two could get a grid
   twice. She can't claim puzzles.
-- An upload is refused unless its solution solves it and it has a blank cell. The desk doesn't
-  search for other solutions itself.
+- An upload is refused unless its solution solves it and it has a blank cell.
 - If one copy of a grid is found ambiguous, they all are, including any uploaded later.
-- A copy that's in doubt is handed out like any other, even if another copy is already easy.
 - A symmetrical grid lines up with its copy in several ways, and any that leaves the solutions
   different counts. So the same solution sent twice marks it, unless that's just as symmetrical.
-- A region that's listed twice is shown to a tester twice.
+- A region that's listed twice is shown to a tester twice, but doesn't make a new grid.
 - A tester holds one puzzle at a time, with no deadline, and isn't shown its title. Several testers
   may hold the same puzzle.
 - A puzzle is taken back by the id that the tester was given. A copy's id gets 404.
 - A late answer to a puzzle that was taken back isn't looked at, so it can't mark a grid.
-- A tester who was dismissed under an earlier release loses their puzzle if they're dismissed again.
 - A tester gets one answer for each puzzle, right or wrong. Only an answer of the wrong shape, or
   with bad minutes, may be sent again. They aren't told whether a valid answer was the editor's.
-- A returned time stands, and can't be struck out.
-- Only a valid answer gives a time or links testers. Wrong answers and give-ups count as `failures`.
 - A `mostly_unsolved` puzzle's minutes still come from its solves.
-- An ambiguous puzzle's times aren't used. A withdrawn puzzle's times still measure and link its
-  testers, and so do a dismissed tester's. Neither a withdrawal nor a dismissal can be undone.
+- A dismissal can't be undone.
 - A tester who holds a puzzle when it's withdrawn or found ambiguous may still return it, until
   it's taken back.
 - Groups are listed largest first.
 - At the yardstick's pace, a time that's halfway between two hundredths is rounded up, and one
   that's too large to write is a vote against.
 - A wrong answer or a give-up is a vote against even while the yardstick isn't measured.
-- A withdrawn puzzle counts among the three that a tester shares. An ambiguous one doesn't.
 - Leads don't decide between puzzles that would each join a tester to another group.
-- A `minutes` or `slowness` too large to write is null, and the order is still right.
+- In the running order, a `minutes` or `slowness` that's too large to write is null, and the order
+  is still right.

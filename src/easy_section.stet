@@ -115,6 +115,8 @@ pub fn report(state: State, setting: EasySetting) -> Report {
   positions = if panel.group is some(group) { positions_in(state, so_far, group) } else { Map() }
   easy = in_order(state, verdicts.easy, positions)
   proof votes.grids_ignore_order(state, easy.map(it => it.id), verdicts.easy.map(it => it.id))
+
+  // The claim on the voters makes a panel of its own, which has the same voters as this one.
   prove if state.has_own_keys() { votes.each_shares_three(state, panel.voters) }
   prove every puzzle in easy {
     panel.voters.count(voter => voter.solved_within(puzzle.id, setting.minutes)) >= 3
