@@ -349,5 +349,5 @@ Tests check each of these on examples or on generated desks, and nothing proves 
 - **Editors.** After any run of starts only the latest editor gets in, every route refuses a
   replaced editor's token, and a crash as she's replaced leaves exactly one editor.
 - **Access and faults.** Each route lets in only those who may call it, and an ended session may
-  call none. Of requests that race just one counts, and accepted answers survive crashes, power
-  failures and a full disk.
+  call none. When two requests race to end one claim, just one counts. Accepted answers survive
+  crashes, power failures and a full disk.
